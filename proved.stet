@@ -1,0 +1,42 @@
+// Laws that relate several functions. This file is only here for its proofs.
+import ./mistakes { Mistake, site_of }
+
+// Outside the edit, a token of the broken input is mapped back to the place that it came from.
+pub proof fn tokens_map_back(tokens: [Int], mistake: Mistake<Int>, at: Size) {
+  require mistake.fits(tokens.size)
+
+  spec site = site_of(mistake, tokens.size)
+  spec broken = mistake.apply(tokens)
+
+  claim broken.size == tokens.size - (site.end - site.start) + site.added
+  claim if at < broken.size and not (site.start <= at < site.start + site.added) {
+    broken[at] == tokens[site.original_position(at)]
+      and site.original_end(at + 1) == site.original_position(at) + 1
+  }
+}
+
+// A distance is what someone would count in the broken input, so the shift adds nothing to it.
+pub proof fn shift_adds_no_distance(mistake: Mistake<Int>, input_size: Size, at: Size) {
+  require mistake.fits(input_size)
+
+  spec site = site_of(mistake, input_size)
+  spec distance = site.distance_to(site.original_position(at))
+
+  claim distance == match mistake {
+    :delete(start) | :truncate(start) => (at - start).abs()
+    :insert(start, _) => max(0, max(start - at, at - (start + 1)))
+    :swap(start) => max(0, max(start - at, at - (start + 2)))
+  }
+}
+
+// A span overlaps a mistake if it holds a token that was touched, or both neighbors of a new one.
+pub proof fn overlap_is_by_tokens(mistake: Mistake<Int>, input_size: Size, start: Size, end: Size) {
+  require mistake.fits(input_size), start < end <= input_size
+
+  claim site_of(mistake, input_size).overlaps(start, end) == match mistake {
+    :delete(at) => start <= at < end
+    :insert(at, _) => start <= at - 1 and at < end
+    :swap(at) => start <= at < end or start <= at + 1 < end
+    :truncate(at) => end - 1 >= at
+  }
+}
