@@ -1,5 +1,6 @@
 // Laws that relate several functions. This file is only here for its proofs.
 import ./mistakes { Mistake, site_of }
+import ./scoring { Recovery, fewer_is_better, share }
 
 // Outside the edit, a token of the broken input is mapped back to the place that it came from.
 pub proof fn tokens_map_back(tokens: [Int], mistake: Mistake<Int>, at: Size) {
@@ -39,4 +40,17 @@ pub proof fn overlap_is_by_tokens(mistake: Mistake<Int>, input_size: Size, start
     :swap(at) => start <= at < end or start <= at + 1 < end
     :truncate(at) => end - 1 >= at
   }
+}
+
+// Of two recoveries with the same nodes at stake, one that's no worse in any way scores no lower.
+pub proof fn better_never_scores_lower(better: Recovery, worse: Recovery) {
+  require better.distance <= worse.distance, better.false_errors <= worse.false_errors
+  require better.lost_nodes <= worse.lost_nodes
+  require better.kept_nodes + better.lost_nodes == worse.kept_nodes + worse.lost_nodes
+
+  claim better.score() >= worse.score()
+
+  prove fewer_is_better(better.distance) >= fewer_is_better(worse.distance)
+  prove fewer_is_better(better.false_errors) >= fewer_is_better(worse.false_errors)
+  prove share(better.kept_nodes, better.lost_nodes) >= share(worse.kept_nodes, worse.lost_nodes)
 }
