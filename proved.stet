@@ -1,5 +1,6 @@
 // Laws that relate several functions. This file is only here for its proofs.
 import ./mistakes { Mistake, site_of }
+import ./planting { is_worth_planting }
 import ./scoring { Recovery, fewer_is_better, share }
 
 // Outside the edit, a token of the broken input is mapped back to the place that it came from.
@@ -53,4 +54,14 @@ pub proof fn better_never_scores_lower(better: Recovery, worse: Recovery) {
   prove fewer_is_better(better.distance) >= fewer_is_better(worse.distance)
   prove fewer_is_better(better.false_errors) >= fewer_is_better(worse.false_errors)
   prove share(better.kept_nodes, better.lost_nodes) >= share(worse.kept_nodes, worse.lost_nodes)
+}
+
+// A mistake that's planted changes the input, and its position is the first at which they differ.
+pub proof fn planting_changes_the_input(tokens: [Int], mistake: Mistake<Int>) {
+  require mistake.fits(tokens.size), is_worth_planting(mistake, tokens)
+
+  spec broken = mistake.apply(tokens)
+
+  claim broken[..mistake.at()] == tokens[..mistake.at()]
+  claim broken.get(mistake.at()) != tokens.get(mistake.at())
 }
