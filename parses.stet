@@ -8,3 +8,22 @@ pub data Node { label: Text, start: Int, end: Int }
 
 // The order of the lists doesn't affect a grade.
 pub data Parse { diagnostics: List<Diagnostic> = [], nodes: List<Node> = [] }
+
+// A part of a parse whose position isn't in the input.
+pub type Stray = diagnostic(Diagnostic) | node(Node)
+
+pub fn first_stray(parse: Parse, input_size: Size) -> Stray? {
+  claim (result is none)
+    == ((every diagnostic in parse.diagnostics { 0 <= diagnostic.at <= input_size })
+      and every node in parse.nodes { 0 <= node.start <= node.end <= input_size })
+
+  for diagnostic in parse.diagnostics {
+    if not (0 <= diagnostic.at <= input_size) { return :diagnostic(diagnostic) }
+  }
+
+  for node in parse.nodes {
+    if not (0 <= node.start <= node.end <= input_size) { return :node(node) }
+  }
+
+  none
+}

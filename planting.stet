@@ -3,6 +3,18 @@ import random { Rng }
 import ./mistakes { Kind, Mistake }
 import ./sampling { draw }
 
+// Returns the caller's choice of tokens, or else those in the inputs, without repeats.
+pub fn tokens_to_insert<Token: Owned + Copy + Key>(
+  inputs: [List<Token>],
+  choice: [Token]?,
+) -> List<Token> {
+  if choice is some(tokens) { return Set.of(tokens).keys() }
+
+  var seen = Set<Token>()
+  for tokens in inputs { seen.extend(tokens) }
+  seen.keys()
+}
+
 // Returns the mistakes of each kind in turn, with no more of any kind than the limit.
 pub fn choose_mistakes<Token: Owned + Copy + Equal>(
   tokens: [Token],

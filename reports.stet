@@ -1,0 +1,43 @@
+// The results of grading a parser.
+import ./mistakes { Mistake, site_of }
+import ./parses { Parse }
+import ./scoring { Recovery, measure }
+import ./subjects { Subject }
+
+// A mistake that the parser complained about. `input` is an index into the report's inputs.
+pub data Trial<Token: Owned> { input: Size, mistake: Mistake<Token>, recovery: Recovery }
+
+// An edit that drew no complaint. Either it left the input valid, or the parser is too lenient.
+pub data Accepted<Token: Owned> { input: Size, mistake: Mistake<Token> }
+
+pub data Report<Token: Owned> {
+  inputs: List<List<Token>>,
+  trials: List<Trial<Token>> = [],
+  accepted: List<Accepted<Token>> = [],
+}
+
+// Adds what the parser made of one mistake to the report.
+pub fn record_mistake<Token: Owned + Copy>(
+  edit report: Report<Token>,
+  subject: Subject<Token>,
+  mistake: Mistake<Token>,
+  take parsed: Parse,
+) {
+  spec is_accepted = (old parsed.diagnostics).is_empty()
+
+  claim if is_accepted {
+    identical(report.trials, old report.trials)
+      and identical(
+        report.accepted,
+        old report.accepted + [Accepted { input: subject.input, mistake }],
+      )
+  } else {
+    identical(report.accepted, old report.accepted)
+      and report.trials.size == old report.trials.size + 1
+  }
+
+  match measure(subject.nodes, site_of(mistake, subject.tokens.size), parsed) {
+    some(recovery) => report.trials.push(Trial { input: subject.input, mistake, recovery })
+    none => report.accepted.push(Accepted { input: subject.input, mistake })
+  }
+}
