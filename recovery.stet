@@ -6,6 +6,7 @@ import random
 import ./mistakes
 import ./parses
 import ./planting { choose_mistakes, tokens_to_insert }
+import ./ranking
 import ./reports { record_mistake }
 import ./scoring
 import ./subjects { Subject, subject_of }
@@ -26,6 +27,8 @@ pub type Report<Token: Owned> = reports.Report<Token>
 pub type Trial<Token: Owned> = reports.Trial<Token>
 pub type Accepted<Token: Owned> = reports.Accepted<Token>
 pub type Recovery = scoring.Recovery
+pub type Summary = ranking.Summary
+pub type Standing<Token: Owned> = ranking.Standing<Token>
 
 // What is refused.
 pub type Problem<Token: Owned> = subjects.Problem<Token>

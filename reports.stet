@@ -1,6 +1,7 @@
 // The results of grading a parser.
 import ./mistakes { Mistake, site_of }
 import ./parses { Parse }
+import ./ranking { Standing, Summary, rank, summarize, token_involved }
 import ./scoring { Recovery, measure }
 import ./subjects { Subject }
 
@@ -14,6 +15,22 @@ pub data Report<Token: Owned> {
   inputs: List<List<Token>>,
   trials: List<Trial<Token>> = [],
   accepted: List<Accepted<Token>> = [],
+}
+
+// Sums up all the trials. Returns none if there are none, as when the parser accepts everything.
+pub fn Report.summary(self) -> Summary? {
+  if @trials.is_empty() { none } else { summarize(@trials) }
+}
+
+// Ranks the kinds of mistake, worst first. A kind that has no trials is left out.
+pub fn Report.ranking<Token: Owned + Copy + Key>(self) -> List<Standing<Token>> {
+  rank(@trials, _ => none)
+}
+
+// The same in more detail, where deleting ")" and deleting ";" are ranked separately. A swap goes
+// by its first token, and a truncation by the last token that it left.
+pub fn Report.ranking_by_token<Token: Owned + Copy + Key>(self) -> List<Standing<Token>> {
+  rank(@trials, trial => token_involved(trial.mistake, @inputs[trial.input]))
 }
 
 // Adds what the parser made of one mistake to the report.
