@@ -2,8 +2,9 @@
 
 pub module
 
-import random
-import ./mistakes
+import random { Rng }
+import ./mistakes { site_of }
+import ./pairing { Half, choose_pairs, judge }
 import ./parses
 import ./planting { choose_mistakes, tokens_to_insert }
 import ./ranking
@@ -29,6 +30,9 @@ pub type Accepted<Token: Owned> = reports.Accepted<Token>
 pub type Recovery = scoring.Recovery
 pub type Summary = ranking.Summary
 pub type Standing<Token: Owned> = ranking.Standing<Token>
+pub type Pair<Token: Owned> = reports.Pair<Token>
+pub type PairTrial<Token: Owned> = reports.PairTrial<Token>
+pub type Hidden = pairing.Hidden
 
 // What is refused.
 pub type Problem<Token: Owned> = subjects.Problem<Token>
@@ -39,8 +43,17 @@ pub type Stray = parses.Stray
 pub data Options {
   // Plants a sample of this size from each kind of mistake in each input, and not all of them.
   mistakes_per_kind: Size? = none,
+  // How many of each input's distant pairs to plant, or none for all of them.
+  pairs_per_input: Size? = 500,
+  // The fewest tokens between the two mistakes of a pair.
+  pair_gap: Gap = 8,
+  // How many tokens a complaint may be from a mistake in a pair, or from where that mistake's
+  // complaint landed alone, and still count for it.
+  pair_slack: Size = 2,
   seed: Int = 0,
 }
+
+pub type Gap = pairing.Gap
 
 // Plants mistakes in each of the inputs, and measures what `parse` makes of them. The parser has to
 // accept each input as it is, and give the same answer whenever it gets the same tokens.
@@ -59,10 +72,37 @@ pub fn grade<Token: Owned + Copy + Key, E>(
   var report = Report<Token> { inputs }
   for subject in checked {
     var rng = random.stream(options.seed, subject.input)
+    earlier_trials = report.trials.size
     for mistake in choose_mistakes(subject.tokens, alphabet, options.mistakes_per_kind, edit rng) {
       record_mistake(edit report, subject, mistake, subject.parse_broken([mistake], parse))
     }
+
+    grade_pairs(edit report, subject, earlier_trials, options, edit rng, parse)
   }
 
   report
+}
+
+// Pairs up the subject's trials, which are those in the report from first_trial on. An accepted
+// edit isn't among them, since it has no complaint to hide.
+fn grade_pairs<Token: Owned + Copy, E>(
+  edit report: Report<Token>,
+  subject: Subject<Token>,
+  first_trial: Size,
+  options: Options,
+  edit rng: Rng,
+  parse: fn([Token]) -> Parse fails E,
+) fails E | Problem<Token> {
+  trials = report.trials[first_trial..]
+  sites = trials.map(trial => site_of(trial.mistake, subject.tokens.size))
+  for (i, j) in choose_pairs(sites, options.pair_gap, options.pairs_per_input, edit rng) {
+    pair = Pair { input: subject.input, first: trials[i].mistake, second: trials[j].mistake }
+    parsed = subject.parse_broken([pair.first, pair.second], parse)
+    first = Half { site: sites[i], complaint_alone: trials[i].recovery.complaint.at }
+    second = Half { site: sites[j], complaint_alone: trials[j].recovery.complaint.at }
+    match judge(first, second, parsed.diagnostics, options.pair_slack) {
+      some(hidden) => report.pairs.push(PairTrial { pair, hidden })
+      none => report.accepted_pairs.push(pair)
+    }
+  }
 }

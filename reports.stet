@@ -1,5 +1,6 @@
 // The results of grading a parser.
 import ./mistakes { Mistake, site_of }
+import ./pairing { Hidden }
 import ./parses { Parse }
 import ./ranking { Standing, Summary, rank, summarize, token_involved }
 import ./scoring { Recovery, measure }
@@ -11,10 +12,17 @@ pub data Trial<Token: Owned> { input: Size, mistake: Mistake<Token>, recovery: R
 // An edit that drew no complaint. Either it left the input valid, or the parser is too lenient.
 pub data Accepted<Token: Owned> { input: Size, mistake: Mistake<Token> }
 
+// Two distant mistakes that were planted together. Each draws a complaint when it's alone.
+pub data Pair<Token: Owned> { input: Size, first: Mistake<Token>, second: Mistake<Token> }
+
+pub data PairTrial<Token: Owned> { pair: Pair<Token>, hidden: Hidden }
+
 pub data Report<Token: Owned> {
   inputs: List<List<Token>>,
   trials: List<Trial<Token>> = [],
   accepted: List<Accepted<Token>> = [],
+  pairs: List<PairTrial<Token>> = [],
+  accepted_pairs: List<Pair<Token>> = [],  // These drew no complaint together.
 }
 
 // Sums up all the trials. Returns none if there are none, as when the parser accepts everything.

@@ -1,0 +1,90 @@
+// Chooses pairs of distant mistakes, and judges whether one hid the other.
+import random { Rng }
+import ./mistakes { Site }
+import ./parses { Diagnostic }
+import ./sampling { draw }
+
+// The fewest tokens between two mistakes. With none between them, they would be a single mistake.
+pub type Gap = Size where it >= 1
+
+// Returns pairs of indexes into sites, whose second begins at least `gap` tokens after their first
+// ends. If there are more than the limit, it returns a sample of that size.
+pub fn choose_pairs(sites: [Site], gap: Gap, limit: Size?, edit rng: Rng) -> List<(Size, Size)> {
+  // A site's partners are all those from some point on in this order. So the pairs can be numbered
+  // without being listed, and totals[i] counts those whose first is one of sites[..=i].
+  by_start = List.filled_by(sites.size, index => Size(index)).sorted_by(index => sites[index].start)
+  var totals = List<Size>(), total = 0
+  for site in sites {
+    total += sites.size - by_start.partition_point(other => sites[other].start < site.end + gap)
+    totals.push(total)
+  }
+
+  draw(total, limit, edit rng, _ => true).map(number => {
+    first = totals.partition_point(so_far => so_far <= number)
+    (Size(first), by_start[sites.size - (totals[first] - number)])
+  })
+}
+
+// Which of a pair's mistakes drew no complaint of its own.
+pub type Hidden = neither | first | second | both
+
+// One mistake of a pair, and where in the original its complaint landed when it was planted alone.
+pub data Half { site: Site, complaint_alone: Int }
+
+// A parser may only be able to notice a mistake long after it, as with an unclosed bracket. So the
+// place where it did so before counts as well as the mistake's own.
+fn Half.is_answered_at(self, at: Int, slack: Size) -> Bool {
+  @site.distance_to(at) <= slack or (at - @complaint_alone).abs() <= slack
+}
+
+// Judges the diagnostics for an input with both mistakes in it. Returns none if it was accepted.
+pub fn judge(first: Half, second: Half, diagnostics: [Diagnostic], slack: Size) -> Hidden? {
+  claim (result is none) == diagnostics.is_empty()
+
+  if diagnostics.is_empty() { return none }
+
+  // The second mistake was planted first, so it's undone last.
+  positions =
+    diagnostics.map(each => second.site.original_position(first.site.original_position(each.at)))
+  which_hidden(first, second, positions, slack)
+}
+
+// The positions are those of the complaints, in the original.
+fn which_hidden(first: Half, second: Half, positions: [Int], slack: Size) -> Hidden {
+  // Both are seen exactly if each can be given a complaint of its own.
+  claim (result == :neither) == any i in 0..positions.size {
+    any j in 0..positions.size {
+      i != j
+        and first.is_answered_at(positions[i], slack)
+        and second.is_answered_at(positions[j], slack)
+    }
+  }
+
+  // A mistake that's called seen has a complaint, and a complaint always counts for one of them.
+  claim if result == :second { positions.any(at => first.is_answered_at(at, slack)) }
+  claim if result == :first { positions.any(at => second.is_answered_at(at, slack)) }
+  claim if result == :both {
+    every at in positions {
+      not first.is_answered_at(at, slack) and not second.is_answered_at(at, slack)
+    }
+  }
+
+  for_first = positions.find_where(at => first.is_answered_at(at, slack))
+  for_second = positions.find_where(at => second.is_answered_at(at, slack))
+  match (for_first, for_second) {
+    (none, none) => :both
+    (none, some(_)) => :first
+    (some(_), none) => :second
+    (some(i), some(j)) => {
+      has_another = i != j
+        or positions[i + 1..].any(
+          at => first.is_answered_at(at, slack) or second.is_answered_at(at, slack)
+        )
+      if has_another { return :neither }
+
+      // The only complaint would do for either, so it goes to the nearer.
+      at = positions[i]
+      if first.site.distance_to(at) <= second.site.distance_to(at) { :second } else { :first }
+    }
+  }
+}

@@ -1,0 +1,55 @@
+import random
+
+type Small = Size where it <= 12
+type Few = List<(Small, Small)> where it.size <= 20
+
+test "the pairs are just those that are far enough apart" (spans: Few, extra: Small, limit: Small) {
+  sites = spans.map(((start, size)) => Site { start, end: start + size % 3, added: 0 })
+  gap = 1 + extra
+  var distant = Set<(Size, Size)>()
+  for i, first in sites {
+    for j, second in sites {
+      if second.start - first.end >= gap { distant.add((i, j)) }
+    }
+  }
+
+  var rng = random.new(0)
+  all = choose_pairs(sites, gap, none, edit rng)
+  expect all.size == distant.size and Set.of(all) == distant
+
+  sample = choose_pairs(sites, gap, limit, edit rng)
+  expect sample.size == min(limit, distant.size) and Set.of(sample).size == sample.size
+  expect sample.all(pair => distant.has(pair))
+}
+
+// Tokens 5 and 20 of 30 are deleted, so the mistakes are at 5 and 19 in the broken input.
+fn verdict(positions: [Int], alone: (Int, Int) = (6, 21), slack: Size = 0) -> Hidden? {
+  first = Half { site: Site { start: 5, end: 6, added: 0 }, complaint_alone: alone.0 }
+  second = Half { site: Site { start: 20, end: 21, added: 0 }, complaint_alone: alone.1 }
+  judge(first, second, positions.map(at => Diagnostic { at }), slack)
+}
+
+expect verdict([]) is none
+expect verdict([19, 5]) == :neither
+expect verdict([5]) == :second
+expect verdict([19]) == :first
+expect verdict([12]) == :both
+
+test "the first mistake's false errors don't pass for a complaint about the second" {
+  expect verdict([5, 6, 7, 15]) == :second
+}
+
+test "the slack is counted after both shifts are undone" {
+  expect verdict([5, 21], slack: 2) == :neither
+  expect verdict([5, 22], slack: 2) == :second
+}
+
+test "a mistake that's always noticed late isn't hidden" {
+  expect verdict([19, 28], alone: (30, 21)) == :neither
+}
+
+test "one complaint doesn't count for both" {
+  expect verdict([28], alone: (30, 30)) == :first
+  expect verdict([5], alone: (6, 6)) == :second
+  expect verdict([28, 28], alone: (30, 30)) == :neither
+}
