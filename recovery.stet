@@ -9,7 +9,7 @@ import ./parses
 import ./planting { choose_mistakes, tokens_to_insert }
 import ./ranking
 import ./reports { record_mistake }
-import ./scoring
+import ./scoring { lost_nodes, measure }
 import ./subjects { Subject, subject_of }
 
 pub type Score = scoring.Score
@@ -105,4 +105,32 @@ fn grade_pairs<Token: Owned + Copy, E>(
       none => report.accepted_pairs.push(pair)
     }
   }
+}
+
+// A closer look at one mistake.
+pub data Inspection {
+  parsed: Parse,        // As the parser returned it, with positions in the broken input.
+  recovery: Recovery?,  // This is none if the edit was accepted, and then nothing is lost.
+  lost: List<Node>,     // With positions in the original.
+}
+
+// Plants one mistake, such as the worst in a report, and names the nodes that it cost.
+pub fn inspect<Token: Owned + Copy, E>(
+  tokens: [Token],
+  mistake: Mistake<Token>,
+  parse: fn([Token]) -> Parse fails E,
+) -> Inspection fails E | Problem<Token> {
+  require mistake.fits(tokens.size)
+
+  subject = subject_of(0, tokens, parse)
+  site = site_of(mistake, tokens.size)
+  parsed = subject.parse_broken([mistake], parse)
+  recovery = measure(subject.nodes, site, parsed)
+  lost: List<Node> = if recovery is none {
+    []
+  } else {
+    lost_nodes(subject.nodes, site, parsed.nodes)
+  }
+
+  Inspection { parsed, recovery, lost }
 }
