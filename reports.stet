@@ -2,6 +2,7 @@
 import ./mistakes { Mistake, site_of }
 import ./pairing { Hidden }
 import ./parses { Parse }
+import ./printing { report_text }
 import ./ranking { Standing, Summary, rank, summarize, token_involved }
 import ./scoring { Recovery, measure }
 import ./subjects { Subject }
@@ -39,6 +40,11 @@ pub fn Report.ranking<Token: Owned + Copy + Key>(self) -> List<Standing<Token>> 
 // by its first token, and a truncation by the last token that it left.
 pub fn Report.ranking_by_token<Token: Owned + Copy + Key>(self) -> List<Standing<Token>> {
   rank(@trials, trial => token_involved(trial.mistake, @inputs[trial.input]))
+}
+
+// Lays the report out as plain text, with up to this many examples in each section.
+pub fn Report.to_text<Token: Owned + Copy + Key + Shown>(self, examples: Size = 5) -> Text {
+  report_text(self, examples)
 }
 
 // Adds what the parser made of one mistake to the report.

@@ -1,0 +1,47 @@
+import recovery { Diagnostic, Options, Parse, grade }
+import ./toys { inputs, quitting }
+
+test "a report has its ranking, its worst cases, its pairs and its accepted edits" {
+  text = grade(inputs(["abab"]), Options { pair_gap: 3 }, ['x'], quitting).to_text(examples: 1)
+  expect text == """
+    Scores out of 1000, worst first
+    kind      score  trials  perfect  distance  false errors  nodes kept
+    delete      749       4        1      0.50          0.00       50.0%
+    insert      766       5        1      0.40          0.00       50.0%
+    swap        833       3        1      0.33          0.00       50.0%
+    truncate    833       2        0      1.00          0.00      100.0%
+    all         785      14        3      0.50          0.00       53.3%
+
+    Handled worst, by token
+    mistake   score  worst case    broken input
+    delete b    666  input 0 at 1  a » a b
+
+    Distant pairs: 6
+    neither hidden     0
+    first hidden       0
+    second hidden      6
+    both hidden        0
+    accepted together  0
+    input 0  delete a at 0  insert x at 4  second hidden
+    and 5 more
+
+    Accepted without complaint, and not scored: 2
+    input 0  truncate everything at 0  »
+    and 1 more
+
+    """
+}
+
+test "a parser that accepts everything gets no score, and a line break is spelled out" {
+  text = grade(inputs(["\n"]), _ => Parse {}).to_text()
+  expect text.lines() == [
+    "No mistake drew a complaint, so there is no score.",
+    "",
+    "No distant pairs were planted.",
+    "",
+    "Accepted without complaint, and not scored: 3",
+    `input 0  delete \n at 0            »`,
+    `input 0  insert \n at 1            \n » \n`,
+    "input 0  truncate everything at 0  »",
+  ]
+}
