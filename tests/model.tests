@@ -1,0 +1,218 @@
+// Compares whole reports with a slow model. The model does no arithmetic on shifts. It tags each
+// place in the input with its index, and lets the edits carry the tags along.
+import random
+import recovery { Accepted, Diagnostic, Hidden, Mistake, Node, Options, Pair, PairTrial, Parse }
+import recovery { Recovery, Trial, grade }
+
+type Letter = a | b | c
+type Word = List<Letter> where it.size <= 7
+
+// An inserted token has no origin. A swap exchanges the tokens of two places, and not their tags.
+data Place { token: Letter, origin: Int? }
+
+// Makes up a parse from the tokens alone, with empty, repeated and missing nodes.
+fn erratic_parse(tokens: [Letter], valid: [List<Letter>], seed: u8) -> Parse {
+  var number = Int(seed)
+  for token in tokens { number = number * 4 + Int(token) + 1 }
+
+  var rng = random.new(number), parse = Parse {}
+  for start in 0..=tokens.size {
+    for end in start..=min(start + 3, tokens.size) {
+      for _ in 0..rng.below(3) {
+        parse.nodes.push(Node { label: "{rng.below(2)}", start, end })
+      }
+    }
+  }
+
+  if valid.any(each => each == tokens) { return parse }
+  for _ in 0..rng.below(4) {
+    parse.diagnostics.push(Diagnostic { at: rng.below(tokens.size + 1) })
+  }
+
+  parse
+}
+
+fn planted(tokens: [Letter], mistakes: [Mistake<Letter>]) -> List<Place> {
+  var places = List.filled_by(tokens.size, at => Place { token: tokens[at], origin: at })
+  for mistake in mistakes {
+    index = places.find_where(place => place.origin == mistake.at()) else places.size
+    match mistake {
+      :delete(_) => _ = places.remove(index)
+      :insert(_, token) => places.insert(index, Place { token, origin: none })
+      :truncate(_) => places.truncate(index)
+      :swap(at) => {
+        places[index].token = tokens[at + 1]
+        places[index + 1].token = tokens[at]
+      }
+    }
+  }
+
+  places
+}
+
+fn next_origin(places: [Place], at: Int, size: Int) -> Int {
+  places[at..].filter_map(place => place.origin).first() else size
+}
+
+// The indexes of the original's tokens that the mistake removes or moves.
+fn touched(mistake: Mistake<Letter>, size: Int) -> List<Int> {
+  match mistake {
+    :delete(at) => [at]
+    :insert(_, _) => []
+    :swap(at) => [at, at + 1]
+    :truncate(at) => List.filled_by(size - at, offset => at + offset)
+  }
+}
+
+fn tokens_between(mistake: Mistake<Letter>, position: Int, size: Int) -> Int {
+  var count = 0
+  for index in min(position, mistake.at())..max(position, mistake.at()) {
+    if not touched(mistake, size).has(index) { count += 1 }
+  }
+
+  count
+}
+
+fn overlaps(node: Node, mistake: Mistake<Letter>, size: Int) -> Bool {
+  if node.start == node.end { return tokens_between(mistake, node.start, size) == 0 }
+  if mistake is :insert(at, _) { return node.start < at < node.end }
+  touched(mistake, size).any(index => node.start <= index < node.end)
+}
+
+// A node is known by its label, the original tokens that it holds and the place where it begins.
+fn identity(node: Node, places: [Place], size: Int) -> (Text, List<Int>, Int) {
+  held = places[node.start..node.end].filter_map(place => place.origin)
+  (node.label, held, next_origin(places, node.start, size))
+}
+
+fn model_recovery(
+  tokens: [Letter],
+  mistake: Mistake<Letter>,
+  parse: fn([Letter]) -> Parse,
+) -> Recovery? {
+  size = tokens.size
+  places = planted(tokens, [mistake])
+  parsed = parse(places.map(place => place.token))
+  positions = parsed.diagnostics.map(each => next_origin(places, each.at, size)).sorted()
+  nearest = try positions.min_by(at => tokens_between(mistake, at, size))
+
+  var found = parsed.nodes.map(node => identity(node, places, size)), kept = 0, lost = 0
+  for node in parse(tokens).nodes {
+    if overlaps(node, mistake, size) { continue }
+    if found.find(identity(node, planted(tokens, []), size)) is some(index) {
+      _ = found.remove(index)
+      kept += 1
+    } else {
+      lost += 1
+    }
+  }
+
+  Recovery {
+    complaint: Diagnostic { at: nearest },
+    distance: tokens_between(mistake, nearest, size),
+    false_errors: positions.size - 1,
+    kept_nodes: kept,
+    lost_nodes: lost,
+  }
+}
+
+// Every edit that changes the token at its own position.
+fn model_mistakes(tokens: [Letter]) -> List<Mistake<Letter>> {
+  var all = List<Mistake<Letter>>()
+  for at in 0..tokens.size { all.push(:delete(at)) }
+  for at in 0..=tokens.size {
+    for letter in Letter.all { all.push(:insert(at, letter)) }
+  }
+
+  for at in 1..tokens.size { all.push(:swap(at - 1)) }
+  for at in 0..tokens.size { all.push(:truncate(at)) }
+  all.filter(each => planted(tokens, [each]).get(each.at())?.token != tokens.get(each.at()))
+}
+
+fn answers(trial: Trial<Letter>, at: Int, size: Int, slack: Int) -> Bool {
+  tokens_between(trial.mistake, at, size) <= slack
+    or (at - trial.recovery.complaint.at).abs() <= slack
+}
+
+fn model_hidden(
+  tokens: [Letter],
+  first: Trial<Letter>,
+  second: Trial<Letter>,
+  slack: Int,
+  parse: fn([Letter]) -> Parse,
+) -> Hidden? {
+  size = tokens.size
+  places = planted(tokens, [first.mistake, second.mistake])
+  parsed = parse(places.map(place => place.token))
+  positions = parsed.diagnostics.map(each => next_origin(places, each.at, size))
+  if positions.is_empty() { return none }
+
+  for i, one in positions {
+    for j, other in positions {
+      if i != j and answers(first, one, size, slack) and answers(second, other, size, slack) {
+        return :neither
+      }
+    }
+  }
+
+  for at in positions {
+    is_nearer_first =
+      tokens_between(first.mistake, at, size) <= tokens_between(second.mistake, at, size)
+    suits_second = answers(second, at, size, slack)
+    if answers(first, at, size, slack) and (is_nearer_first or not suits_second) { return :second }
+    if suits_second { return :first }
+  }
+
+  :both
+}
+
+test "single mistakes are graded as the model grades them" (one: Word, other: Word, seed: u8) {
+  inputs: List<List<Letter>> = [one, other]
+  var trials = List<Trial<Letter>>(), accepted = List<Accepted<Letter>>()
+  for input, tokens in inputs {
+    for mistake in model_mistakes(tokens) {
+      match model_recovery(tokens, mistake, each => erratic_parse(each, inputs, seed)) {
+        some(recovery) => trials.push(Trial { input, mistake, recovery })
+        none => accepted.push(Accepted { input, mistake })
+      }
+    }
+  }
+
+  options = Options { pairs_per_input: 0 }
+  report = grade(inputs, options, Letter.all, each => erratic_parse(each, inputs, seed))
+  expect report.trials == trials and report.accepted == accepted
+}
+
+type Little = Size where it <= 2
+
+test "pairs are judged as the model judges them" (
+  one: Word,
+  other: Word,
+  seed: u8,
+  extra: Little,
+  slack: Little,
+) {
+  inputs: List<List<Letter>> = [one, other]
+  options = Options { pairs_per_input: none, pair_gap: 1 + extra, pair_slack: slack }
+  report = grade(inputs, options, [:a], each => erratic_parse(each, inputs, seed))
+
+  var pairs = Set<PairTrial<Letter>>(), accepted = Set<Pair<Letter>>()
+  for first in report.trials {
+    tokens = inputs[first.input]
+    for second in report.trials {
+      if second.input != first.input or second.mistake.at() <= first.mistake.at() { continue }
+      if tokens_between(first.mistake, second.mistake.at(), tokens.size) < options.pair_gap {
+        continue
+      }
+
+      pair = Pair { input: first.input, first: first.mistake, second: second.mistake }
+      match model_hidden(tokens, first, second, slack, each => erratic_parse(each, inputs, seed)) {
+        some(hidden) => pairs.add(PairTrial { pair, hidden })
+        none => accepted.add(pair)
+      }
+    }
+  }
+
+  expect report.pairs.size == pairs.size and Set.of(report.pairs) == pairs
+  expect report.accepted_pairs.size == accepted.size and Set.of(report.accepted_pairs) == accepted
+}
