@@ -36,25 +36,26 @@ pub fn Mistake.fits(self, input_size: Size) -> Bool {
 }
 
 // Returns the tokens with this mistake in them.
-pub fn Mistake.apply<Token: Owned + Copy>(self, tokens: [Token]) -> List<Token> {
+pub fn Mistake.apply<Token: Owned + Copy>(self, take tokens: List<Token>) -> List<Token> {
   require @fits(tokens.size)
 
+  spec before = old tokens
+
   claim match self {
-    :delete(at) => identical(result, tokens[..at] + tokens[at + 1..])
-    :insert(at, token) => identical(result, tokens[..at] + [token] + tokens[at..])
-    :swap(at) => identical(result, tokens[..at] + [tokens[at + 1], tokens[at]] + tokens[at + 2..])
-    :truncate(at) => identical(result, tokens[..at])
+    :delete(at) => identical(result, before[..at] + before[at + 1..])
+    :insert(at, token) => identical(result, before[..at] + [token] + before[at..])
+    :swap(at) => identical(result, before[..at] + [before[at + 1], before[at]] + before[at + 2..])
+    :truncate(at) => identical(result, before[..at])
   }
 
-  var broken = copy tokens
   match self {
-    :delete(at) => _ = broken.remove(at)
-    :insert(at, token) => broken.insert(at, token)
-    :swap(at) => broken.swap(at, at + 1)
-    :truncate(at) => broken.truncate(at)
+    :delete(at) => _ = tokens.remove(at)
+    :insert(at, token) => tokens.insert(at, token)
+    :swap(at) => tokens.swap(at, at + 1)
+    :truncate(at) => tokens.truncate(at)
   }
 
-  broken
+  tokens
 }
 
 // Where a mistake is. The original's tokens from start up to end were replaced by `added` others.
