@@ -21,6 +21,8 @@ pub fn parse(tokens: [Text], strategy: Strategy) -> Parse {
 fn Parser.statements(edit self, is_nested: Bool) fails Stuck {
   while @at < @tokens.size and not (is_nested and @is_at("}")) {
     start = @at
+
+    // allow(may-not-terminate): each level of nesting first consumes a "{".
     @statement() catch stuck {
       if @strategy == :give_up { fail stuck }
       @skip_statement(start)
@@ -54,6 +56,8 @@ fn Parser.statement(edit self) fails Stuck {
 
 fn Parser.expression(edit self) fails Stuck {
   start = @at
+
+  // allow(may-not-terminate): each level of nesting first consumes a "(".
   @term()
   while @accept("+") {
     @term()
