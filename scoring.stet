@@ -35,6 +35,7 @@ pub fn measure(original: [Node], site: Site, take broken: Parse) -> Recovery? {
   claim (result is none) == (old broken.diagnostics).is_empty()
   claim if result is some(recovery) {
     recovery.false_errors == (old broken.diagnostics).size - 1
+      and recovery.lost_nodes == lost_nodes(original, site, old broken.nodes).size
       and recovery.kept_nodes + recovery.lost_nodes
         == original.count(node => not site.overlaps(node.start, node.end))
   }
