@@ -18,3 +18,21 @@
    One complaint never counts for both.
 6. The ranking begins with the worst kind, and a better recovery never gets a lower score.
 7. An input that isn't valid, or a position that's outside the input, is refused and not graded.
+
+## Other rules
+- In a run of equal tokens, a deletion or an insertion of that token is only planted at the run's
+  end, since a parser gets the same text wherever it's done. Equal neighbors aren't swapped.
+- Deleting the last token and truncating just before it give the same text, and count once in each
+  kind. A truncation may leave nothing.
+- A node beside an inserted token is kept even if it takes that token in.
+- An empty node that touches the edit counts as overlapping it.
+- Two equal nodes in the original need two matches. Extra nodes in a broken parse cost nothing.
+- If every node overlaps the edit, that third of the score is given in full.
+- Of two diagnostics that are equally near, the earlier in the input is the complaint.
+- If a pair's only fitting complaint would do for either mistake, it goes to the nearer, or on a
+  tie to the first.
+- Pairs don't affect scores or rankings. If single mistakes are sampled, pairs come from that sample.
+- The overall summary gives each trial the same weight, so insertions, which are the most numerous,
+  usually dominate it.
+- A kind with no trials isn't ranked. Kinds that tie keep the order of their first trials.
+- A ranking by token files a swap under its first token, and a truncation under the last one left.
