@@ -67,3 +67,16 @@ test "the overall summary covers every trial, and there's none without trials" {
   unscored = Report { ..sample(), trials: [] }
   expect unscored.summary() is none and unscored.ranking().is_empty()
 }
+
+test "a swap is filed under its first token, in its own input" {
+  report = Report {
+    inputs: ["ab".char_list(), "cde".char_list()],
+    trials: [trial(:swap(0), 0, 0, 0, 0), Trial { ..trial(:swap(1), 0, 0, 0, 0), input: 1 }],
+  }
+
+  expect report.ranking_by_token().map(standing => standing.token) == ['a', 'd']
+}
+
+test "a trial that scores 999 isn't perfect" {
+  expect summarize([trial(:delete(0), 0, 0, 1_000_000, 1)]).perfect == 0
+}
