@@ -85,7 +85,7 @@ pub fn Site.original_end(self, end: Int) -> Int {
 
 // Counts the tokens between the site and a position in the original.
 pub fn Site.distance_to(self, at: Int) -> Int {
-  claim result >= 0
+  claim result == max(0, max(@start - at, at - @end))
 
   if at < @start { @start - at } else if at > @end { at - @end } else { 0 }
 }

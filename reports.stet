@@ -54,17 +54,17 @@ pub fn record_mistake<Token: Owned + Copy>(
   mistake: Mistake<Token>,
   take parsed: Parse,
 ) {
-  spec is_accepted = (old parsed.diagnostics).is_empty()
+  spec before = old report
+  spec input = subject.input
+  spec measured = measure(subject.nodes, site_of(mistake, subject.tokens.size), old parsed)
 
-  claim if is_accepted {
-    identical(report.trials, old report.trials)
-      and identical(
-        report.accepted,
-        old report.accepted + [Accepted { input: subject.input, mistake }],
-      )
-  } else {
-    identical(report.accepted, old report.accepted)
-      and report.trials.size == old report.trials.size + 1
+  // Just one list grows, by this mistake alone, and nothing else in the report changes.
+  claim (measured is none) == (old parsed.diagnostics).is_empty()
+  claim match measured {
+    none => identical(report, Report { ..before, accepted: report.accepted })
+      and identical(report.accepted, before.accepted + [Accepted { input, mistake }])
+    some(recovery) => identical(report, Report { ..before, trials: report.trials })
+      and identical(report.trials, before.trials + [Trial { input, mistake, recovery }])
   }
 
   match measure(subject.nodes, site_of(mistake, subject.tokens.size), parsed) {

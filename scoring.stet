@@ -45,6 +45,18 @@ pub fn measure(original: [Node], site: Site, take broken: Parse) -> Recovery? {
       and every each in old broken.diagnostics { recovery.distance <= distance_of(each, site) }
   }
 
+  // The complaint is one of the parser's, and is at that distance. None that's as near is earlier.
+  claim if result is some(recovery) {
+    recovery.distance == site.distance_to(recovery.complaint.at)
+      and (any each in old broken.diagnostics {
+        recovery.complaint == Diagnostic { ..each, at: site.original_position(each.at) }
+      })
+      and every each in old broken.diagnostics {
+        distance_of(each, site) > recovery.distance
+          or site.original_position(each.at) >= recovery.complaint.at
+      }
+  }
+
   complaint = try nearest_complaint(broken.diagnostics, site)
   false_errors = broken.diagnostics.size - 1
   at_stake = original.count(node => not site.overlaps(node.start, node.end))
