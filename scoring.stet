@@ -127,7 +127,7 @@ fn mapped_back(take node: Node, site: Site) -> Node {
   Node { ..node, start: site.original_position(node.start), end: site.original_end(node.end) }
 }
 
-spec fn maps_to(broken: Node, site: Site, original: Node) -> Bool {
+internal spec fn maps_to(broken: Node, site: Site, original: Node) -> Bool {
   broken.label == original.label
     and site.original_position(broken.start) == original.start
     and site.original_end(broken.end) == original.end
