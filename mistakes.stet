@@ -58,6 +58,32 @@ pub fn Mistake.apply<Token: Owned + Copy>(self, take tokens: List<Token>) -> Lis
   tokens
 }
 
+// Returns the tokens with all these mistakes in them, which are in order of position and don't
+// overlap. The last goes in first, so that it doesn't move the others.
+pub fn apply_all<Token: Owned + Copy>(
+  mistakes: [Mistake<Token>],
+  take tokens: List<Token>,
+) -> List<Token> {
+  spec before = old tokens
+
+  claim if mistakes.size == 1 { identical(result, mistakes[0].apply(before)) }
+  claim if mistakes.size == 2 {
+    identical(result, mistakes[0].apply(mistakes[1].apply(before)))
+  }
+
+  for at, mistake in reverse mistakes {
+    invariant if at == mistakes.size { identical(tokens, before) }
+    invariant if at == mistakes.size - 1 { identical(tokens, mistakes[at].apply(before)) }
+    invariant if at == mistakes.size - 2 {
+      identical(tokens, mistakes[at].apply(mistakes[at + 1].apply(before)))
+    }
+
+    tokens = mistake.apply(tokens)
+  }
+
+  tokens
+}
+
 // Where a mistake is. The original's tokens from start up to end were replaced by `added` others.
 pub data Site { start: Size, end: Size, added: Size } where start <= end
 

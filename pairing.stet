@@ -34,40 +34,66 @@ pub data Half { site: Site, complaint_alone: Int }
 // A parser may only be able to notice a mistake long after it, as with an unclosed bracket. So the
 // place where it did so before counts as well as the mistake's own.
 fn Half.is_answered_at(self, at: Int, slack: Size) -> Bool {
+  claim result == answers(at, self, slack)
+
   @site.distance_to(at) <= slack or (at - @complaint_alone).abs() <= slack
+}
+
+spec fn answers(at: Int, half: Half, slack: Int) -> Bool {
+  half.site.start - slack <= at <= half.site.end + slack
+    or half.complaint_alone - slack <= at <= half.complaint_alone + slack
+}
+
+// Maps a position back to the original, from an input with both mistakes in it. The second was
+// planted first, so it's undone last.
+pub fn position_without_pair(first: Site, second: Site, at: Int) -> Int {
+  second.original_position(first.original_position(at))
 }
 
 // Judges the diagnostics for an input with both mistakes in it. Returns none if it was accepted.
 pub fn judge(first: Half, second: Half, diagnostics: [Diagnostic], slack: Size) -> Hidden? {
+  spec positions = diagnostics.map(each => position_without_pair(first.site, second.site, each.at))
+
   claim (result is none) == diagnostics.is_empty()
+  claim if result is some(hidden) { is_fair(hidden, first, second, positions, slack) }
 
   if diagnostics.is_empty() { return none }
 
-  // The second mistake was planted first, so it's undone last.
-  positions =
-    diagnostics.map(each => second.site.original_position(first.site.original_position(each.at)))
-  which_hidden(first, second, positions, slack)
+  landed = diagnostics.map(each => position_without_pair(first.site, second.site, each.at))
+  which_hidden(first, second, landed, slack)
 }
+
+// Whether this is the right verdict on complaints at these positions in the original.
+spec fn is_fair(hidden: Hidden, first: Half, second: Half, positions: [Int], slack: Int) -> Bool {
+  // Both are seen exactly if each can be given a complaint of its own.
+  are_both_seen = any i in 0..positions.size {
+    any j in 0..positions.size {
+      i != j and answers(positions[i], first, slack) and answers(positions[j], second, slack)
+    }
+  }
+
+  // Otherwise a complaint that would do for either goes to the nearer, or on a tie to the first.
+  match hidden {
+    :neither => are_both_seen
+    :second => not are_both_seen and any at in positions {
+      answers(at, first, slack)
+        and (not answers(at, second, slack) or gap_to(at, first) <= gap_to(at, second))
+    }
+    :first => not are_both_seen and any at in positions {
+      answers(at, second, slack)
+        and (not answers(at, first, slack) or gap_to(at, second) < gap_to(at, first))
+    }
+    :both => every at in positions {
+      not answers(at, first, slack) and not answers(at, second, slack)
+    }
+  }
+}
+
+spec fn gap_to(at: Int, half: Half) -> Int { max(0, max(half.site.start - at, at - half.site.end)) }
 
 // The positions are those of the complaints, in the original.
 fn which_hidden(first: Half, second: Half, positions: [Int], slack: Size) -> Hidden {
-  // Both are seen exactly if each can be given a complaint of its own.
-  claim (result == :neither) == any i in 0..positions.size {
-    any j in 0..positions.size {
-      i != j
-        and first.is_answered_at(positions[i], slack)
-        and second.is_answered_at(positions[j], slack)
-    }
-  }
-
-  // A mistake that's called seen has a complaint, and a complaint always counts for one of them.
-  claim if result == :second { positions.any(at => first.is_answered_at(at, slack)) }
-  claim if result == :first { positions.any(at => second.is_answered_at(at, slack)) }
-  claim if result == :both {
-    every at in positions {
-      not first.is_answered_at(at, slack) and not second.is_answered_at(at, slack)
-    }
-  }
+  claim is_fair(result, first, second, positions, slack)
 
   for_first = positions.find_where(at => first.is_answered_at(at, slack))
   for_second = positions.find_where(at => second.is_answered_at(at, slack))

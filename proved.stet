@@ -1,5 +1,6 @@
 // Laws that relate several functions. This file is only here for its proofs.
-import ./mistakes { Mistake, site_of }
+import ./mistakes { Mistake, apply_all, site_of }
+import ./pairing { position_without_pair }
 import ./parses { Node }
 import ./planting { is_worth_planting }
 import ./scoring { Recovery, fewer_is_better, lost_nodes, maps_to, share }
@@ -15,6 +16,38 @@ pub proof fn tokens_map_back(tokens: [Int], mistake: Mistake<Int>, at: Size) {
   claim if at < broken.size and not (site.start <= at < site.start + site.added) {
     broken[at] == tokens[site.original_position(at)]
       and site.original_end(at + 1) == site.original_position(at) + 1
+  }
+}
+
+// The same holds past both edits of a pair. A position at a token that an edit put there, or at the
+// one after an edit, is mapped to that edit, and the end of the input stays the end.
+pub proof fn tokens_map_back_past_a_pair(
+  tokens: [Int],
+  first: Mistake<Int>,
+  second: Mistake<Int>,
+  at: Size,
+) {
+  require first.fits(tokens.size), second.fits(tokens.size)
+  require site_of(first, tokens.size).end < second.at()
+
+  spec one = site_of(first, tokens.size)
+  spec other = site_of(second, tokens.size)
+  spec broken = apply_all([first, second], tokens)
+  spec position = position_without_pair(one, other, at)
+
+  // Where the second edit begins in the broken input.
+  spec moved = other.start - (one.end - one.start) + one.added
+
+  claim if at < broken.size
+      and not (one.start <= at < one.start + one.added)
+      and not (moved <= at < moved + other.added) {
+    broken[at] == tokens[position]
+  }
+
+  claim if one.start <= at <= one.start + one.added { one.distance_to(position) == 0 }
+  claim if moved <= at <= moved + other.added { other.distance_to(position) == 0 }
+  claim if first.apply(second.apply(tokens)) returns both and at == both.size {
+    position == tokens.size
   }
 }
 
@@ -149,4 +182,12 @@ pub proof fn planting_changes_the_input(tokens: [Int], mistake: Mistake<Int>) {
 
   claim broken[..mistake.at()] == tokens[..mistake.at()]
   claim broken.get(mistake.at()) != tokens.get(mistake.at())
+}
+
+// A pair changes the input too, since the second mistake can't undo what the first did.
+pub proof fn a_pair_changes_the_input(tokens: [Int], first: Mistake<Int>, second: Mistake<Int>) {
+  require first.fits(tokens.size), second.fits(tokens.size), is_worth_planting(first, tokens)
+  require site_of(first, tokens.size).end < second.at()
+
+  claim apply_all([first, second], tokens).get(first.at()) != tokens.get(first.at())
 }

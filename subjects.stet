@@ -1,5 +1,5 @@
 // Runs the caller's parser on one of the inputs, and refuses answers that can't be graded.
-import ./mistakes { Mistake }
+import ./mistakes { Mistake, apply_all }
 import ./parses { Diagnostic, Node, Parse, Stray, first_stray }
 
 pub type Problem<Token: Owned> = invalid_input(InvalidInput) | bad_position(BadPosition<Token>)
@@ -69,10 +69,7 @@ pub fn Subject.parse_broken<Token: Owned + Copy, E>(
   planted: [Mistake<Token>],
   parse: fn([Token]) -> Parse fails E,
 ) -> Parse fails E | Problem<Token> {
-  // The last goes in first, so that it doesn't move the others.
-  var broken = @tokens
-  for mistake in reverse planted { broken = mistake.apply(broken) }
-
+  broken = apply_all(planted, @tokens)
   parsed = parse(broken)
   if first_stray(parsed, broken.size) is some(stray) {
     fail Problem<Token>.bad_position(BadPosition { input: @input, planted, stray })
