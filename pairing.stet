@@ -10,19 +10,87 @@ pub type Gap = Size where it >= 1
 // Returns pairs of indexes into sites, whose second begins at least `gap` tokens after their first
 // ends. If there are more than the limit, it returns a sample of that size.
 pub fn choose_pairs(sites: [Site], gap: Gap, limit: Size?, edit rng: Rng) -> List<(Size, Size)> {
+  claim every (first, second) in result {
+    first < sites.size and second < sites.size and sites[second].start - sites[first].end >= gap
+  }
+
+  // Without a limit, no distant pair is left out.
+  claim if limit is none {
+    every first in 0..sites.size {
+      every second in 0..sites.size {
+        if sites[second].start - sites[first].end >= gap { result.has((first, second)) }
+      }
+    }
+  }
+
   // A site's partners are all those from some point on in this order. So the pairs can be numbered
   // without being listed, and totals[i] counts those whose first is one of sites[..=i].
   by_start = List.filled_by(sites.size, index => Size(index)).sorted_by(index => sites[index].start)
+  prove is_order_by_start(by_start, sites)
+
   var totals = List<Size>(), total = 0
-  for site in sites {
+  for at, site in sites {
+    invariant totals.size == at and total == total_before(totals, at)
+    invariant every i in 0..at { counts_partners(totals, i, by_start, sites, gap) }
+    invariant every i in 0..at {
+      every j in 0..=i {
+        total_before(totals, j) <= totals[i] and totals[j] <= totals[i]
+      }
+    }
+
     total += sites.size - by_start.partition_point(other => sites[other].start < site.end + gap)
     totals.push(total)
   }
 
-  draw(total, limit, edit rng, _ => true).map(number => {
+  numbers = draw(total, limit, edit rng, _ => true)
+  pairs = numbers.map(number => {
     first = totals.partition_point(so_far => so_far <= number)
     (Size(first), by_start[sites.size - (totals[first] - number)])
   })
+
+  prove every first in 0..sites.size {
+    every place in 0..sites.size {
+      if limit is none and sites[by_start[place]].start - sites[first].end >= gap {
+        pairs.has((first, by_start[place]))
+      }
+    }
+  } by {
+    spec number = totals[first] - (sites.size - place)
+    prove counts_partners(totals, first, by_start, sites, gap)
+    prove total_before(totals, first) <= number < totals[first] <= total
+    prove numbers.has(number)
+    if numbers.find(number) is some(at) {
+      prove pairs[at].0 == first
+      prove pairs[at] == (first, by_start[place])
+    }
+  }
+
+  pairs
+}
+
+spec fn is_order_by_start(order: [Size], sites: [Site]) -> Bool {
+  order.size == sites.size
+    and (every index in order { index < sites.size })
+    and (every index in 0..sites.size { order.has(index) })
+    and every j in 0..order.size {
+      every i in 0..j { sites[order[i]].start <= sites[order[j]].start }
+    }
+}
+
+spec fn total_before(totals: [Size], at: Int) -> Int { totals.get(at - 1) else 0 }
+
+// Whether the step up to totals[first] is the number of sites that are far enough after that one.
+spec fn counts_partners(
+  totals: [Size],
+  first: Int,
+  by_start: [Size],
+  sites: [Site],
+  gap: Int,
+) -> Bool {
+  count = totals[first] - total_before(totals, first)
+  0 <= count <= sites.size and every place in 0..sites.size {
+    (sites[by_start[place]].start - sites[first].end >= gap) == (place >= sites.size - count)
+  }
 }
 
 // Which of a pair's mistakes drew no complaint of its own.

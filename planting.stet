@@ -22,17 +22,61 @@ pub fn choose_mistakes<Token: Owned + Copy + Equal>(
   limit: Size?,
   edit rng: Rng,
 ) -> List<Mistake<Token>> {
+  claim every mistake in result { is_plantable(mistake, tokens, insertions) }
+
+  // Without a limit, none that's worth planting is left out.
+  claim if limit is none {
+    every mistake: Mistake<Token> {
+      if is_plantable(mistake, tokens, insertions) { result.has(mistake) }
+    }
+  }
+
   var chosen = List<Mistake<Token>>()
-  for kind in Kind.all {
+  for done, kind in Kind.all {
+    invariant every mistake: Mistake<Token> {
+      if limit is none
+          and Int(mistake.kind()) < done
+          and is_plantable(mistake, tokens, insertions) {
+        chosen.has(mistake)
+      }
+    }
+
     count = candidate_count(kind, tokens.size, insertions.size)
     numbers = draw(count, limit, edit rng, number => {
       is_worth_planting(candidate(kind, number, insertions), tokens)
     })
 
-    for number in numbers { chosen.push(candidate(kind, number, insertions)) }
+    spec before = chosen
+    for at, number in numbers {
+      invariant every mistake in before { chosen.has(mistake) }
+      invariant every earlier in numbers[..at] { chosen.has(candidate(kind, earlier, insertions)) }
+
+      chosen.push(candidate(kind, number, insertions))
+    }
+
+    prove every mistake: Mistake<Token> {
+      if limit is none and mistake.kind() == kind and is_plantable(mistake, tokens, insertions) {
+        chosen.has(mistake)
+      }
+    } by {
+      spec number = number_of(mistake, insertions)
+      prove 0 <= number < count
+      prove candidate(kind, number, insertions) == mistake
+      prove numbers.has(number)
+    }
   }
 
   chosen
+}
+
+pub spec fn is_plantable<Token: Owned + Equal>(
+  mistake: Mistake<Token>,
+  tokens: [Token],
+  insertions: [Token],
+) -> Bool {
+  mistake.fits(tokens.size)
+    and is_worth_planting(mistake, tokens)
+    and if mistake is :insert(_, token) { insertions.has(token) } else { true }
 }
 
 // The candidates of a kind are numbered, so that a sample can be drawn without listing them all.
@@ -50,6 +94,14 @@ fn candidate<Token: Owned + Copy>(kind: Kind, number: Size, insertions: [Token])
     :insert => :insert(number / insertions.size, insertions[number % insertions.size])
     :swap => :swap(number)
     :truncate => :truncate(number)
+  }
+}
+
+// Undoes `candidate`.
+spec fn number_of<Token: Owned + Equal>(mistake: Mistake<Token>, insertions: [Token]) -> Int {
+  match mistake {
+    :insert(at, token) => at * insertions.size + (insertions.find(token) else 0)
+    :delete(at) | :swap(at) | :truncate(at) => at
   }
 }
 
