@@ -13,8 +13,20 @@ pub data Summary {
   survival: F64?,
 }
 
+pub spec fn mean_score<Token: Owned>(trials: [Trial<Token>]) -> Int {
+  if trials.is_empty() {
+    0
+  } else {
+    trials.sum(trial => Int(trial.recovery.score())) / trials.size
+  }
+}
+
 pub fn summarize<Token: Owned>(trials: [Trial<Token>]) -> Summary {
   require not trials.is_empty()
+
+  claim result.trials == trials.size
+  claim result.perfect == trials.count(trial => trial.recovery.score() == perfect_score)
+  claim result.score == mean_score(trials)
 
   kept = trials.sum(trial => Int(trial.recovery.kept_nodes))
   lost = trials.sum(trial => Int(trial.recovery.lost_nodes))
@@ -33,22 +45,105 @@ fn ratio(part: Int, whole: Int) -> F64 { F64(part) / F64(whole) }
 // One line of a ranking. `worst` is the first of its trials with the lowest score.
 pub data Standing<Token: Owned> { kind: Kind, token: Token?, summary: Summary, worst: Trial<Token> }
 
+pub spec fn heading<Token: Owned>(standing: Standing<Token>) -> (Kind, Token?) {
+  (standing.kind, standing.token)
+}
+
+// Whether a line has the counts and the mean score of these trials, and the worst of them.
+pub spec fn stands_for<Token: Owned + Equal>(
+  standing: Standing<Token>,
+  group: [Trial<Token>],
+) -> Bool {
+  opaque
+  group.size > 0
+    and standing.summary.trials == group.size
+    and standing.summary.perfect == group.count(trial => trial.recovery.score() == perfect_score)
+    and standing.summary.score == mean_score(group)
+    and group.has(standing.worst)
+    and every trial in group { standing.worst.recovery.score() <= trial.recovery.score() }
+}
+
 // Groups the trials by their kind and by the token that `token_of` gives them, and puts the lowest
 // score first. Groups that tie stay in the order of their first trials.
 pub fn rank<Token: Owned + Copy + Key>(
   trials: [Trial<Token>],
   token_of: fn(Trial<Token>) -> Token?,
 ) -> List<Standing<Token>> {
-  claim every i in 1..result.size { result[i - 1].summary.score <= result[i].summary.score }
-
-  var standings = List<Standing<Token>>()
-  for (kind, token), group in trials.group_by(trial => (trial.mistake.kind(), token_of(trial))) {
-    worst = group.min_by(trial => trial.recovery.score()) else panic("a group is never empty")
-    standings.push(Standing { kind, token, summary: summarize(group), worst })
+  claim every j in 0..result.size {
+    every i in 0..j { result[i].summary.score <= result[j].summary.score }
   }
 
+  // Each trial's group has just one line, which is made from the whole group and nothing else.
+  claim every trial in trials {
+    any standing in result { heading(standing) == (trial.mistake.kind(), token_of(trial)) }
+  }
+
+  claim result.all_distinct(standing => heading(standing))
+  claim every standing in result {
+    stands_for(
+      standing,
+      trials.filter(trial => (trial.mistake.kind(), token_of(trial)) == heading(standing)),
+    )
+  }
+
+  groups = trials.group_by(trial => (trial.mistake.kind(), token_of(trial)))
+  prove every trial in trials { groups.has((trial.mistake.kind(), token_of(trial))) }
+  prove every key, group in groups {
+    identical(group, trials.filter(trial => (trial.mistake.kind(), token_of(trial)) == key))
+  }
+
+  var standings = List<Standing<Token>>()
+  for (kind, token), group in groups {
+    invariant every key, _ in groups {
+      _rest.has(key) or any each in standings { heading(each) == key }
+    }
+
+    invariant every each in standings { not _rest.has(heading(each)) }
+    invariant standings.all_distinct(each => heading(each))
+    invariant every each in standings {
+      groups.get(heading(each)) is some(its_trials) and stands_for(each, its_trials)
+    }
+
+    standings.push(standing_of(kind, token, group))
+  }
+
+  spec unsorted = standings
   standings.sort_by_int(standing => standing.summary.score)
+  proof permutation_distinct(standings, unsorted, each => heading(each))
+  prove every key, _ in groups {
+    any each in standings { heading(each) == key }
+  }
+
+  prove every each in standings {
+    groups.get(heading(each)) is some(its_trials) and stands_for(each, its_trials)
+  }
+
+  prove every each in standings {
+    stands_for(
+      each,
+      trials.filter(trial => (trial.mistake.kind(), token_of(trial)) == heading(each)),
+    )
+  } by {
+    if groups.get(heading(each)) is some(group) {
+      prove identical(
+        group,
+        trials.filter(trial => (trial.mistake.kind(), token_of(trial)) == heading(each)),
+      )
+    }
+  }
+
   standings
+}
+
+fn standing_of<Token: Owned + Copy + Equal>(
+  kind: Kind,
+  token: Token?,
+  group: [Trial<Token>],
+) -> Standing<Token> {
+  claim heading(result) == (kind, token) and stands_for(result, group)
+
+  worst = group.min_by(trial => trial.recovery.score()) else panic("a group is never empty")
+  Standing { kind, token, summary: summarize(group), worst }
 }
 
 // The token that was deleted, inserted or moved to the right, or the last that a truncation left.

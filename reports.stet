@@ -3,7 +3,7 @@ import ./mistakes { Mistake, site_of }
 import ./pairing { Hidden }
 import ./parses { Parse }
 import ./printing { report_text }
-import ./ranking { Standing, Summary, rank, summarize, token_involved }
+import ./ranking { Standing, Summary, mean_score, rank, stands_for, summarize, token_involved }
 import ./scoring { Recovery, measure }
 import ./subjects { Subject }
 
@@ -28,11 +28,28 @@ pub data Report<Token: Owned> {
 
 // Sums up all the trials. Returns none if there are none, as when the parser accepts everything.
 pub fn Report.summary(self) -> Summary? {
+  claim (result is none) == @trials.is_empty()
+  claim if result is some(all) {
+    all.trials == @trials.size and all.score == mean_score(@trials)
+  }
+
   if @trials.is_empty() { none } else { summarize(@trials) }
 }
 
 // Ranks the kinds of mistake, worst first. A kind that has no trials is left out.
 pub fn Report.ranking<Token: Owned + Copy + Key>(self) -> List<Standing<Token>> {
+  claim every standing in result {
+    standing.token is none
+      and stands_for(standing, @trials.filter(trial => trial.mistake.kind() == standing.kind))
+  }
+
+  // No trial is of a kind that did worse than the first.
+  claim every trial in @trials {
+    result.size > 0
+      and result[0].summary.score
+        <= mean_score(@trials.filter(other => other.mistake.kind() == trial.mistake.kind()))
+  }
+
   rank(@trials, _ => none)
 }
 
