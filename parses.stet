@@ -12,10 +12,13 @@ pub data Parse { diagnostics: List<Diagnostic> = [], nodes: List<Node> = [] }
 // A part of a parse whose position isn't in the input.
 pub type Stray = diagnostic(Diagnostic) | node(Node)
 
+pub spec fn is_inside(parse: Parse, input_size: Int) -> Bool {
+  (every diagnostic in parse.diagnostics { 0 <= diagnostic.at <= input_size })
+    and every node in parse.nodes { 0 <= node.start <= node.end <= input_size }
+}
+
 pub fn first_stray(parse: Parse, input_size: Size) -> Stray? {
-  claim (result is none)
-    == ((every diagnostic in parse.diagnostics { 0 <= diagnostic.at <= input_size })
-      and every node in parse.nodes { 0 <= node.start <= node.end <= input_size })
+  claim (result is none) == is_inside(parse, input_size)
 
   for diagnostic in parse.diagnostics {
     if not (0 <= diagnostic.at <= input_size) { return :diagnostic(diagnostic) }

@@ -1,6 +1,6 @@
 // Runs the caller's parser on one of the inputs, and refuses answers that can't be graded.
 import ./mistakes { Mistake, apply_all }
-import ./parses { Diagnostic, Node, Parse, Stray, first_stray }
+import ./parses { Diagnostic, Node, Parse, Stray, first_stray, is_inside }
 
 pub type Problem<Token: Owned> = invalid_input(InvalidInput) | bad_position(BadPosition<Token>)
 
@@ -51,6 +51,16 @@ pub fn subject_of<Token: Owned + Copy, E>(
   tokens: [Token],
   parse: fn([Token]) -> Parse fails E,
 ) -> Subject<Token> fails E | Problem<Token> {
+  claim if parse(tokens) returns answer {
+    succeeds == (answer.diagnostics.is_empty() and is_inside(answer, tokens.size))
+  }
+
+  claim if succeeds {
+    result.input == input
+      and identical(result.tokens, tokens)
+      and result.nodes == parse(tokens).nodes
+  }
+
   parsed = parse(tokens)
   if parsed.diagnostics.first() is some(diagnostic) {
     fail Problem<Token>.invalid_input(InvalidInput { input, diagnostic })
@@ -69,6 +79,11 @@ pub fn Subject.parse_broken<Token: Owned + Copy, E>(
   planted: [Mistake<Token>],
   parse: fn([Token]) -> Parse fails E,
 ) -> Parse fails E | Problem<Token> {
+  spec edited = apply_all(planted, @tokens)
+
+  claim if parse(edited) returns answer { succeeds == is_inside(answer, edited.size) }
+  claim if succeeds { result == parse(edited) }
+
   broken = apply_all(planted, @tokens)
   parsed = parse(broken)
   if first_stray(parsed, broken.size) is some(stray) {
