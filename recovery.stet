@@ -6,9 +6,10 @@ import random { Rng }
 import ./mistakes { site_of }
 import ./pairing { Half, choose_pairs, judge }
 import ./parses
-import ./planting { choose_mistakes, tokens_to_insert }
+import ./planting { choose_mistakes, is_worth_planting, tokens_to_insert }
 import ./ranking
 import ./reports { record_mistake }
+import ./rules { has_true_singles, is_subject, is_valid, leads_to }
 import ./scoring { lost_nodes, measure }
 import ./subjects { Subject, subject_of }
 
@@ -64,23 +65,56 @@ pub fn grade<Token: Owned + Copy + Key, E>(
   insertions: [Token]? = none,
   parse: fn([Token]) -> Parse fails E,
 ) -> Report<Token> fails E | Problem<Token> {
+  claim if succeeds { identical(result.inputs, inputs) }
+  claim if succeeds {
+    every tokens in inputs { is_valid(tokens, parse) }
+  }
+
+  claim if succeeds { has_true_singles(result, parse) }
+
   // Every input is checked first, so that a bad one is reported before the long work begins.
   var checked = List<Subject<Token>>()
-  for input, tokens in inputs { checked.push(subject_of(input, tokens, parse)) }
+  for input, tokens in inputs {
+    invariant checked.size == input
+    invariant every at, each in checked { each.input == at and is_subject(each, inputs, parse) }
+    invariant every each in inputs[..input] { is_valid(each, parse) }
+
+    checked.push(subject_of(input, tokens, parse))
+  }
 
   alphabet = tokens_to_insert(inputs, insertions)
   var report = Report<Token> { inputs }
   for subject in checked {
+    invariant identical(report.inputs, inputs) and has_true_singles(report, parse)
+
     var rng = random.stream(options.seed, subject.input)
     earlier_trials = report.trials.size
     for mistake in choose_mistakes(subject.tokens, alphabet, options.mistakes_per_kind, edit rng) {
-      record_mistake(edit report, subject, mistake, subject.parse_broken([mistake], parse))
+      invariant identical(report.inputs, inputs) and has_true_singles(report, parse)
+
+      grade_mistake(edit report, subject, mistake, parse)
     }
 
     grade_pairs(edit report, subject, earlier_trials, options, edit rng, parse)
   }
 
   report
+}
+
+fn grade_mistake<Token: Owned + Copy + Equal, E>(
+  edit report: Report<Token>,
+  subject: Subject<Token>,
+  mistake: Mistake<Token>,
+  parse: fn([Token]) -> Parse fails E,
+) fails E | Problem<Token> {
+  proved require is_subject(subject, report.inputs, parse)
+  proved require mistake.fits(subject.tokens.size) and is_worth_planting(mistake, subject.tokens)
+
+  claim identical(report.inputs, old report.inputs)
+  claim if succeeds and has_true_singles(old report, parse) { has_true_singles(report, parse) }
+
+  parsed = subject.parse_broken([mistake], parse)
+  record_mistake(edit report, subject, mistake, parsed)
 }
 
 // Pairs up the subject's trials, which are those in the report from first_trial on. An accepted
