@@ -9,7 +9,7 @@ import ./parses
 import ./planting { choose_mistakes, is_worth_planting, tokens_to_insert }
 import ./ranking
 import ./reports { record_mistake }
-import ./rules { has_true_singles, is_subject, is_valid, leads_to }
+import ./rules { has_true_pairs, has_true_singles, is_subject, is_valid, leads_to, pair_leads_to }
 import ./scoring { lost_nodes, measure }
 import ./subjects { Subject, subject_of }
 
@@ -71,6 +71,7 @@ pub fn grade<Token: Owned + Copy + Key, E>(
   }
 
   claim if succeeds { has_true_singles(result, parse) }
+  claim if succeeds { has_true_pairs(result, options, parse) }
 
   // Every input is checked first, so that a bad one is reported before the long work begins.
   var checked = List<Subject<Token>>()
@@ -86,11 +87,17 @@ pub fn grade<Token: Owned + Copy + Key, E>(
   var report = Report<Token> { inputs }
   for subject in checked {
     invariant identical(report.inputs, inputs) and has_true_singles(report, parse)
+    invariant has_true_pairs(report, options, parse)
 
     var rng = random.stream(options.seed, subject.input)
     earlier_trials = report.trials.size
     for mistake in choose_mistakes(subject.tokens, alphabet, options.mistakes_per_kind, edit rng) {
       invariant identical(report.inputs, inputs) and has_true_singles(report, parse)
+      invariant has_true_pairs(report, options, parse)
+      invariant earlier_trials <= report.trials.size
+      invariant every at in earlier_trials..report.trials.size {
+        report.trials[at].input == subject.input
+      }
 
       grade_mistake(edit report, subject, mistake, parse)
     }
@@ -119,7 +126,7 @@ fn grade_mistake<Token: Owned + Copy + Equal, E>(
 
 // Pairs up the subject's trials, which are those in the report from first_trial on. An accepted
 // edit isn't among them, since it has no complaint to hide.
-fn grade_pairs<Token: Owned + Copy, E>(
+fn grade_pairs<Token: Owned + Copy + Equal, E>(
   edit report: Report<Token>,
   subject: Subject<Token>,
   first_trial: Size,
@@ -127,14 +134,45 @@ fn grade_pairs<Token: Owned + Copy, E>(
   edit rng: Rng,
   parse: fn([Token]) -> Parse fails E,
 ) fails E | Problem<Token> {
+  proved require is_subject(subject, report.inputs, parse) and has_true_singles(report, parse)
+  proved require first_trial <= report.trials.size
+  proved require every at in first_trial..report.trials.size {
+    report.trials[at].input == subject.input
+  }
+
+  claim identical(report, Report {
+    ..old report,
+    pairs: report.pairs,
+    accepted_pairs: report.accepted_pairs,
+  })
+
+  claim if succeeds and has_true_pairs(old report, options, parse) {
+    has_true_pairs(report, options, parse)
+  }
+
   trials = report.trials[first_trial..]
   sites = trials.map(trial => site_of(trial.mistake, subject.tokens.size))
   for (i, j) in choose_pairs(sites, options.pair_gap, options.pairs_per_input, edit rng) {
+    invariant identical(report, Report {
+      ..old report,
+      pairs: report.pairs,
+      accepted_pairs: report.accepted_pairs,
+    })
+
+    invariant if has_true_pairs(old report, options, parse) {
+      has_true_pairs(report, options, parse)
+    }
+
     pair = Pair { input: subject.input, first: trials[i].mistake, second: trials[j].mistake }
     parsed = subject.parse_broken([pair.first, pair.second], parse)
     first = Half { site: sites[i], complaint_alone: trials[i].recovery.complaint.at }
     second = Half { site: sites[j], complaint_alone: trials[j].recovery.complaint.at }
-    match judge(first, second, parsed.diagnostics, options.pair_slack) {
+    verdict = judge(first, second, parsed.diagnostics, options.pair_slack)
+    prove leads_to(pair.first, trials[i].recovery, subject.tokens, parse)
+    prove leads_to(pair.second, trials[j].recovery, subject.tokens, parse)
+    prove pair_leads_to(pair, verdict, subject.tokens, options, parse)
+
+    match verdict {
       some(hidden) => report.pairs.push(PairTrial { pair, hidden })
       none => report.accepted_pairs.push(pair)
     }

@@ -1,8 +1,10 @@
 // What it means for a report to be true of a parser. The claims of `grade` are in these terms.
 import ./mistakes { Mistake, apply_all, site_of }
+import ./pairing { Half, Hidden, judge }
 import ./parses { Parse, is_inside }
 import ./planting { is_worth_planting }
-import ./reports { Report }
+import ./recovery { Options }
+import ./reports { Pair, Report }
 import ./scoring { Recovery, measure }
 import ./subjects { Subject }
 
@@ -59,5 +61,59 @@ pub spec fn has_true_singles<Token: Owned + Copy + Equal, E>(
     and every accepted in report.accepted {
       accepted.input < report.inputs.size
         and leads_to(accepted.mistake, none, report.inputs[accepted.input], parse)
+    }
+}
+
+// Whether both mistakes draw a complaint alone, are far apart, and get this verdict together. With
+// no verdict, that's whether the parser accepts them.
+pub spec fn pair_leads_to<Token: Owned + Copy + Equal, E>(
+  pair: Pair<Token>,
+  hidden: Hidden?,
+  tokens: [Token],
+  options: Options,
+  parse: fn([Token]) -> Parse fails E,
+) -> Bool {
+  opaque
+
+  any one: Recovery {
+    any other: Recovery {
+      leads_to(pair.first, one, tokens, parse)
+        and leads_to(pair.second, other, tokens, parse)
+        and pair.first.fits(tokens.size)
+        and pair.second.fits(tokens.size)
+        and {
+          spec first = Half {
+            site: site_of(pair.first, tokens.size),
+            complaint_alone: one.complaint.at,
+          }
+
+          spec second = Half {
+            site: site_of(pair.second, tokens.size),
+            complaint_alone: other.complaint.at,
+          }
+
+          second.site.start - first.site.end >= options.pair_gap
+            and apply_all([pair.first, pair.second], tokens) returns _
+            and parse(apply_all([pair.first, pair.second], tokens)) returns answer
+            and is_inside(answer, apply_all([pair.first, pair.second], tokens).size)
+            and judge(first, second, answer.diagnostics, options.pair_slack) returns _
+            and judge(first, second, answer.diagnostics, options.pair_slack) == hidden
+        }
+    }
+  }
+}
+
+pub spec fn has_true_pairs<Token: Owned + Copy + Equal, E>(
+  report: Report<Token>,
+  options: Options,
+  parse: fn([Token]) -> Parse fails E,
+) -> Bool {
+  (every trial in report.pairs {
+    trial.pair.input < report.inputs.size
+      and pair_leads_to(trial.pair, trial.hidden, report.inputs[trial.pair.input], options, parse)
+  })
+    and every pair in report.accepted_pairs {
+      pair.input < report.inputs.size
+        and pair_leads_to(pair, none, report.inputs[pair.input], options, parse)
     }
 }
