@@ -8,6 +8,16 @@ pub fn tokens_to_insert<Token: Owned + Copy + Key>(
   inputs: [List<Token>],
   choice: [Token]?,
 ) -> List<Token> {
+  claim result.all_distinct(token => token)
+  claim every token: Token {
+    result.has(token)
+      == if choice is some(tokens) {
+        tokens.has(token)
+      } else {
+        inputs.any(tokens => tokens.has(token))
+      }
+  }
+
   if choice is some(tokens) { return Set.of(tokens).keys() }
 
   var seen = Set<Token>()

@@ -9,6 +9,7 @@ import ./parses
 import ./planting { choose_mistakes, is_worth_planting, tokens_to_insert }
 import ./ranking
 import ./reports { record_mistake }
+import ./rules { always_answers, covers, is_reported }
 import ./rules { has_true_pairs, has_true_singles, is_subject, is_valid, leads_to, pair_leads_to }
 import ./scoring { lost_nodes, measure }
 import ./subjects { Subject, subject_of }
@@ -72,6 +73,13 @@ pub fn grade<Token: Owned + Copy + Key, E>(
 
   claim if succeeds { has_true_singles(result, parse) }
   claim if succeeds { has_true_pairs(result, options, parse) }
+  claim if succeeds and options.mistakes_per_kind is none {
+    covers(result, inputs.size, tokens_to_insert(inputs, insertions))
+  }
+
+  claim if always_answers(parse) and (every tokens in inputs { is_valid(tokens, parse) }) {
+    succeeds
+  }
 
   // Every input is checked first, so that a bad one is reported before the long work begins.
   var checked = List<Subject<Token>>()
@@ -85,13 +93,17 @@ pub fn grade<Token: Owned + Copy + Key, E>(
 
   alphabet = tokens_to_insert(inputs, insertions)
   var report = Report<Token> { inputs }
-  for subject in checked {
+  for done, subject in checked {
     invariant identical(report.inputs, inputs) and has_true_singles(report, parse)
     invariant has_true_pairs(report, options, parse)
+    invariant if options.mistakes_per_kind is none { covers(report, done, alphabet) }
 
     var rng = random.stream(options.seed, subject.input)
     earlier_trials = report.trials.size
-    for mistake in choose_mistakes(subject.tokens, alphabet, options.mistakes_per_kind, edit rng) {
+    chosen = choose_mistakes(subject.tokens, alphabet, options.mistakes_per_kind, edit rng)
+    for planted, mistake in chosen {
+      invariant if options.mistakes_per_kind is none { covers(report, done, alphabet) }
+      invariant every each in chosen[..planted] { is_reported(report, done, each) }
       invariant identical(report.inputs, inputs) and has_true_singles(report, parse)
       invariant has_true_pairs(report, options, parse)
       invariant earlier_trials <= report.trials.size
@@ -119,6 +131,13 @@ fn grade_mistake<Token: Owned + Copy + Equal, E>(
 
   claim identical(report.inputs, old report.inputs)
   claim if succeeds and has_true_singles(old report, parse) { has_true_singles(report, parse) }
+  claim if always_answers(parse) { succeeds }
+  claim if succeeds { is_reported(report, subject.input, mistake) }
+  claim every input: Size {
+    every other: Mistake<Token> {
+      if is_reported(old report, input, other) { is_reported(report, input, other) }
+    }
+  }
 
   parsed = subject.parse_broken([mistake], parse)
   record_mistake(edit report, subject, mistake, parsed)
@@ -149,6 +168,8 @@ fn grade_pairs<Token: Owned + Copy + Equal, E>(
   claim if succeeds and has_true_pairs(old report, options, parse) {
     has_true_pairs(report, options, parse)
   }
+
+  claim if always_answers(parse) { succeeds }
 
   trials = report.trials[first_trial..]
   sites = trials.map(trial => site_of(trial.mistake, subject.tokens.size))

@@ -2,7 +2,7 @@
 import ./mistakes { Mistake, apply_all, site_of }
 import ./pairing { Half, Hidden, judge }
 import ./parses { Parse, is_inside }
-import ./planting { is_worth_planting }
+import ./planting { is_plantable, is_worth_planting }
 import ./recovery { Options }
 import ./reports { Pair, Report }
 import ./scoring { Recovery, measure }
@@ -116,4 +116,35 @@ pub spec fn has_true_pairs<Token: Owned + Copy + Equal, E>(
       pair.input < report.inputs.size
         and pair_leads_to(pair, none, report.inputs[pair.input], options, parse)
     }
+}
+
+pub spec fn is_reported<Token: Owned + Equal>(
+  report: Report<Token>,
+  input: Int,
+  mistake: Mistake<Token>,
+) -> Bool {
+  (any trial in report.trials { trial.input == input and trial.mistake == mistake })
+    or any accepted in report.accepted { accepted.input == input and accepted.mistake == mistake }
+}
+
+// Whether the report has every mistake that can be planted in its first few inputs.
+pub spec fn covers<Token: Owned + Equal>(
+  report: Report<Token>,
+  count: Int,
+  insertions: [Token],
+) -> Bool {
+  every input, tokens in report.inputs {
+    every mistake: Mistake<Token> {
+      if input < count and is_plantable(mistake, tokens, insertions) {
+        is_reported(report, input, mistake)
+      }
+    }
+  }
+}
+
+// Whether the parser answers any tokens at all, without failing or giving a position outside them.
+pub spec fn always_answers<Token: Owned, E>(parse: fn([Token]) -> Parse fails E) -> Bool {
+  every tokens: List<Token> {
+    parse(tokens) returns answer and is_inside(answer, tokens.size)
+  }
 }
