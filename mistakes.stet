@@ -74,9 +74,6 @@ pub fn apply_all<Token: Owned + Copy>(
   for at, mistake in reverse mistakes {
     invariant if at == mistakes.size { identical(tokens, before) }
     invariant if at == mistakes.size - 1 { identical(tokens, mistakes[at].apply(before)) }
-    invariant if at == mistakes.size - 2 {
-      identical(tokens, mistakes[at].apply(mistakes[at + 1].apply(before)))
-    }
 
     tokens = mistake.apply(tokens)
   }

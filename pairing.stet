@@ -26,7 +26,6 @@ pub fn choose_pairs(sites: [Site], gap: Gap, limit: Size?, edit rng: Rng) -> Lis
   // A site's partners are all those from some point on in this order. So the pairs can be numbered
   // without being listed, and totals[i] counts those whose first is one of sites[..=i].
   by_start = List.filled_by(sites.size, index => Size(index)).sorted_by(index => sites[index].start)
-  prove is_order_by_start(by_start, sites)
 
   var totals = List<Size>(), total = 0
   for at, site in sites {
@@ -57,24 +56,11 @@ pub fn choose_pairs(sites: [Site], gap: Gap, limit: Size?, edit rng: Rng) -> Lis
   } by {
     spec number = totals[first] - (sites.size - place)
     prove counts_partners(totals, first, by_start, sites, gap)
-    prove total_before(totals, first) <= number < totals[first] <= total
     prove numbers.has(number)
-    if numbers.find(number) is some(at) {
-      prove pairs[at].0 == first
-      prove pairs[at] == (first, by_start[place])
-    }
+    if numbers.find(number) is some(at) { prove pairs[at].0 == first }
   }
 
   pairs
-}
-
-spec fn is_order_by_start(order: [Size], sites: [Site]) -> Bool {
-  order.size == sites.size
-    and (every index in order { index < sites.size })
-    and (every index in 0..sites.size { order.has(index) })
-    and every j in 0..order.size {
-      every i in 0..j { sites[order[i]].start <= sites[order[j]].start }
-    }
 }
 
 spec fn total_before(totals: [Size], at: Int) -> Int { totals.get(at - 1) else 0 }

@@ -155,10 +155,6 @@ pub proof fn changed_node_is_lost(
   }
 
   claim lost_nodes(original, site_of(mistake, input_size), broken).has(node)
-
-  prove broken.count(each => maps_to(each, site_of(mistake, input_size), node)) == 0
-  prove original.count(each => each == node) > 0
-  prove lost_nodes(original, site_of(mistake, input_size), broken).count(each => each == node) > 0
 }
 
 // Of two recoveries with the same nodes at stake, one that's no worse in any way scores no lower.

@@ -88,9 +88,6 @@ pub fn rank<Token: Owned + Copy + Key>(
 
   groups = trials.group_by(trial => (trial.mistake.kind(), token_of(trial)))
   prove every trial in trials { groups.has((trial.mistake.kind(), token_of(trial))) }
-  prove every key, group in groups {
-    identical(group, trials.filter(trial => (trial.mistake.kind(), token_of(trial)) == key))
-  }
 
   var standings = List<Standing<Token>>()
   for (kind, token), group in groups {

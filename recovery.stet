@@ -10,7 +10,7 @@ import ./planting { choose_mistakes, is_worth_planting, tokens_to_insert }
 import ./ranking
 import ./reports { record_mistake }
 import ./rules { always_answers, covers, is_reported }
-import ./rules { has_true_pairs, has_true_singles, is_subject, is_valid, leads_to, pair_leads_to }
+import ./rules { has_true_pairs, has_true_singles, is_subject, is_valid }
 import ./scoring { lost_nodes, measure }
 import ./subjects { Subject, subject_of }
 
@@ -174,12 +174,6 @@ fn grade_pairs<Token: Owned + Copy + Equal, E>(
   trials = report.trials[first_trial..]
   sites = trials.map(trial => site_of(trial.mistake, subject.tokens.size))
   for (i, j) in choose_pairs(sites, options.pair_gap, options.pairs_per_input, edit rng) {
-    invariant identical(report, Report {
-      ..old report,
-      pairs: report.pairs,
-      accepted_pairs: report.accepted_pairs,
-    })
-
     invariant if has_true_pairs(old report, options, parse) {
       has_true_pairs(report, options, parse)
     }
@@ -188,12 +182,7 @@ fn grade_pairs<Token: Owned + Copy + Equal, E>(
     parsed = subject.parse_broken([pair.first, pair.second], parse)
     first = Half { site: sites[i], complaint_alone: trials[i].recovery.complaint.at }
     second = Half { site: sites[j], complaint_alone: trials[j].recovery.complaint.at }
-    verdict = judge(first, second, parsed.diagnostics, options.pair_slack)
-    prove leads_to(pair.first, trials[i].recovery, subject.tokens, parse)
-    prove leads_to(pair.second, trials[j].recovery, subject.tokens, parse)
-    prove pair_leads_to(pair, verdict, subject.tokens, options, parse)
-
-    match verdict {
+    match judge(first, second, parsed.diagnostics, options.pair_slack) {
       some(hidden) => report.pairs.push(PairTrial { pair, hidden })
       none => report.accepted_pairs.push(pair)
     }

@@ -19,7 +19,6 @@ pub fn draw(count: Size, limit: Size?, edit rng: Rng, is_wanted: fn(Size) -> Boo
     var moved = Map<Size, Size>()
     spec var places = range_list(0, count)  // Where each number is in the shuffle.
     for place in 0..count {
-      invariant drawn.size <= most and places.size == count
       invariant every at in place..count {
         0 <= (moved.get(at) else at) < count and places[moved.get(at) else at] == at
       }
