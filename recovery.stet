@@ -9,7 +9,7 @@ import ./parses
 import ./planting { choose_mistakes, is_worth_planting, tokens_to_insert }
 import ./ranking
 import ./reports { record_mistake }
-import ./rules { always_answers, covers, is_reported }
+import ./rules { adds_singles, always_answers, covers, is_reported }
 import ./rules { has_true_pairs, has_true_singles, is_subject, is_valid }
 import ./scoring { lost_nodes, measure }
 import ./subjects { Subject, subject_of }
@@ -66,13 +66,16 @@ pub fn grade<Token: Owned + Copy + Key, E>(
   insertions: [Token]? = none,
   parse: fn([Token]) -> Parse fails E,
 ) -> Report<Token> fails E | Problem<Token> {
-  claim if succeeds { identical(result.inputs, inputs) }
+  // A report is of valid inputs, and all that it lists is true of the parser.
   claim if succeeds {
-    every tokens in inputs { is_valid(tokens, parse) }
+    identical(result.inputs, inputs) and every tokens in inputs { is_valid(tokens, parse) }
   }
 
-  claim if succeeds { has_true_singles(result, parse) }
-  claim if succeeds { has_true_pairs(result, options, parse) }
+  claim if succeeds {
+    has_true_singles(result, parse) and has_true_pairs(result, options, parse)
+  }
+
+  // No mistake is left out unless the caller asked for a sample, and nothing is refused needlessly.
   claim if succeeds and options.mistakes_per_kind is none {
     covers(result, inputs.size, tokens_to_insert(inputs, insertions))
   }
@@ -101,46 +104,43 @@ pub fn grade<Token: Owned + Copy + Key, E>(
     var rng = random.stream(options.seed, subject.input)
     earlier_trials = report.trials.size
     chosen = choose_mistakes(subject.tokens, alphabet, options.mistakes_per_kind, edit rng)
-    for planted, mistake in chosen {
-      invariant if options.mistakes_per_kind is none { covers(report, done, alphabet) }
-      invariant every each in chosen[..planted] { is_reported(report, done, each) }
-      invariant identical(report.inputs, inputs) and has_true_singles(report, parse)
-      invariant has_true_pairs(report, options, parse)
-      invariant earlier_trials <= report.trials.size
-      invariant every at in earlier_trials..report.trials.size {
-        report.trials[at].input == subject.input
-      }
-
-      grade_mistake(edit report, subject, mistake, parse)
-    }
-
+    grade_singles(edit report, subject, chosen, parse)
     grade_pairs(edit report, subject, earlier_trials, options, edit rng, parse)
   }
 
   report
 }
 
-fn grade_mistake<Token: Owned + Copy + Equal, E>(
+// The claims here and on grade_pairs have conditions in place of a `proved require`. An importer
+// would have to prove that too, which it can't if its parser edits anything, even a counter.
+fn grade_singles<Token: Owned + Copy + Equal, E>(
   edit report: Report<Token>,
   subject: Subject<Token>,
-  mistake: Mistake<Token>,
+  chosen: [Mistake<Token>],
   parse: fn([Token]) -> Parse fails E,
 ) fails E | Problem<Token> {
-  proved require is_subject(subject, report.inputs, parse)
-  proved require mistake.fits(subject.tokens.size) and is_worth_planting(mistake, subject.tokens)
-
-  claim identical(report.inputs, old report.inputs)
-  claim if succeeds and has_true_singles(old report, parse) { has_true_singles(report, parse) }
-  claim if always_answers(parse) { succeeds }
-  claim if succeeds { is_reported(report, subject.input, mistake) }
-  claim every input: Size {
-    every other: Mistake<Token> {
-      if is_reported(old report, input, other) { is_reported(report, input, other) }
+  spec before = old report
+  spec is_ready = is_subject(subject, before.inputs, parse)
+    and has_true_singles(before, parse)
+    and every each in chosen {
+      each.fits(subject.tokens.size) and is_worth_planting(each, subject.tokens)
     }
+
+  claim adds_singles(before, report, subject.input)
+  claim if succeeds {
+    every each in chosen { is_reported(report, subject.input, each) }
   }
 
-  parsed = subject.parse_broken([mistake], parse)
-  record_mistake(edit report, subject, mistake, parsed)
+  claim if succeeds and is_ready { has_true_singles(report, parse) }
+  claim if always_answers(parse) { succeeds }
+
+  for at, mistake in chosen {
+    invariant adds_singles(before, report, subject.input)
+    invariant every each in chosen[..at] { is_reported(report, subject.input, each) }
+    invariant if is_ready { has_true_singles(report, parse) }
+
+    record_mistake(edit report, subject, mistake, subject.parse_broken([mistake], parse))
+  }
 }
 
 // Pairs up the subject's trials, which are those in the report from first_trial on. An accepted
@@ -153,30 +153,25 @@ fn grade_pairs<Token: Owned + Copy + Equal, E>(
   edit rng: Rng,
   parse: fn([Token]) -> Parse fails E,
 ) fails E | Problem<Token> {
-  proved require is_subject(subject, report.inputs, parse) and has_true_singles(report, parse)
-  proved require first_trial <= report.trials.size
-  proved require every at in first_trial..report.trials.size {
-    report.trials[at].input == subject.input
-  }
+  spec before = old report
+  spec is_ready = is_subject(subject, before.inputs, parse)
+    and has_true_singles(before, parse)
+    and has_true_pairs(before, options, parse)
+    and every at, trial in before.trials { at < first_trial or trial.input == subject.input }
 
-  claim identical(report, Report {
-    ..old report,
-    pairs: report.pairs,
-    accepted_pairs: report.accepted_pairs,
+  claim identical(before, Report {
+    ..report,
+    pairs: before.pairs,
+    accepted_pairs: before.accepted_pairs,
   })
 
-  claim if succeeds and has_true_pairs(old report, options, parse) {
-    has_true_pairs(report, options, parse)
-  }
-
+  claim if succeeds and is_ready { has_true_pairs(report, options, parse) }
   claim if always_answers(parse) { succeeds }
 
   trials = report.trials[first_trial..]
   sites = trials.map(trial => site_of(trial.mistake, subject.tokens.size))
   for (i, j) in choose_pairs(sites, options.pair_gap, options.pairs_per_input, edit rng) {
-    invariant if has_true_pairs(old report, options, parse) {
-      has_true_pairs(report, options, parse)
-    }
+    invariant if is_ready { has_true_pairs(report, options, parse) }
 
     pair = Pair { input: subject.input, first: trials[i].mistake, second: trials[j].mistake }
     parsed = subject.parse_broken([pair.first, pair.second], parse)

@@ -16,8 +16,7 @@ pub spec fn is_valid<Token: Owned, E>(
   parse(tokens) returns answer and answer.diagnostics.is_empty() and is_inside(answer, tokens.size)
 }
 
-// Whether the subject is the report's input of that number, with the nodes that the parser gives
-// it.
+// Whether the subject is the input of that number, with the nodes that the parser gives it.
 pub spec fn is_subject<Token: Owned, E>(
   subject: Subject<Token>,
   inputs: [List<Token>],
@@ -127,7 +126,19 @@ pub spec fn is_reported<Token: Owned + Equal>(
     or any accepted in report.accepted { accepted.input == input and accepted.mistake == mistake }
 }
 
-// Whether the report has every mistake that can be planted in its first few inputs.
+// Whether a report only gained single mistakes, and its new trials are all of this input.
+pub spec fn adds_singles<Token: Owned + Equal>(
+  before: Report<Token>,
+  after: Report<Token>,
+  input: Int,
+) -> Bool {
+  identical(before, Report { ..after, trials: before.trials, accepted: before.accepted })
+    and before.trials.is_prefix_of(after.trials)
+    and before.accepted.is_prefix_of(after.accepted)
+    and every at, trial in after.trials { at < before.trials.size or trial.input == input }
+}
+
+// Whether the report has every mistake that can be planted in its first `count` inputs.
 pub spec fn covers<Token: Owned + Equal>(
   report: Report<Token>,
   count: Int,

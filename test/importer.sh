@@ -1,0 +1,60 @@
+#!/bin/sh
+# Adds the package to a new project, as a user would. That project has to prove its own claim, though
+# its parser counts its calls, which a `proved require` in the package could make impossible. It
+# then grades a sample of a long input, which has to take just one parse for each thing reported.
+set -eu
+package=$PWD
+scratch=$(mktemp -d)
+trap 'rm -rf "$scratch"' EXIT
+
+stet new "$scratch/app" tool empty
+cd "$scratch/app"
+rm -f src/*.tests
+cat > src/main.stet <<'STET'
+import tools/recovery { Diagnostic, Node, Options, Parse, grade }
+
+type Token = key | semicolon
+
+fn parse(tokens: [Token]) -> Parse {
+  var output = Parse {}, at = 0
+  while at < tokens.size {
+    if tokens[at] == :key and tokens.get(at + 1) == :semicolon {
+      output.nodes.push(Node { label: "entry", start: at, end: at + 2 })
+      at += 2
+    } else {
+      output.diagnostics.push(Diagnostic { at })
+      at += 1
+    }
+  }
+
+  output
+}
+
+// Returns how many mistakes and pairs were reported, and how many parses that took.
+fn counts(inputs: [List<Token>]) -> (Int, Int, Int) {
+  claim if succeeds { result.0 >= 0 }
+
+  var parses = 0
+  report = grade(inputs, Options { mistakes_per_kind: 100 }, tokens => {
+    parses += 1
+    parse(tokens)
+  })
+
+  singles = report.trials.size + report.accepted.size
+  (singles, report.pairs.size + report.accepted_pairs.size, parses)
+}
+
+fn main() {
+  tokens = List.filled_by(100_000, at => if at % 2 == 0 { Token.key } else { Token.semicolon })
+  (singles, pairs, parses) = counts([tokens])
+  Console.print("{singles} {pairs} {parses}")
+}
+STET
+
+stet add "$package" tools/recovery
+stet prove
+stet build
+
+# This takes a few seconds. Planting everything would take hours.
+printed=$(timeout 120 tmp/main)
+[ "$printed" = "400 500 901" ] || { echo "expected 400 500 901, and got $printed"; exit 1; }
