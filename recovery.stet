@@ -199,6 +199,15 @@ pub fn inspect<Token: Owned + Copy, E>(
 ) -> Inspection fails E | Problem<Token> {
   require mistake.fits(tokens.size)
 
+  claim if succeeds {
+    is_valid(tokens, parse) and result.parsed == parse(mistake.apply(tokens))
+  }
+
+  claim if succeeds {
+    result.recovery == measure(parse(tokens).nodes, site_of(mistake, tokens.size), result.parsed)
+      and result.lost.size == (result.recovery?.lost_nodes else 0)
+  }
+
   subject = subject_of(0, tokens, parse)
   site = site_of(mistake, tokens.size)
   parsed = subject.parse_broken([mistake], parse)

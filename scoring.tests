@@ -31,6 +31,12 @@ test "a tie goes to the earlier complaint, in whichever order they're listed" {
   expect measure([], site(:insert(4, 'x')), parse)?.complaint == Diagnostic { at: 2 }
 }
 
+test "of two complaints at one position, the first listed is the complaint" {
+  (first, second) = each(("a", "b"), ("b", "a"))
+  diagnostics = [Diagnostic { at: 2, message: first }, Diagnostic { at: 2, message: second }]
+  expect measure([], site(:swap(2)), Parse { diagnostics })?.complaint == diagnostics[0]
+}
+
 test "nodes that only moved, or that overlap the edit, aren't lost" {
   expect lost_nodes(original(), site(:delete(2)), [node("let", 3, 7), node("name", 7, 8)]) == []
   expect lost_nodes(original(), site(:truncate(5)), [node("let", 0, 4)]) == []
