@@ -47,6 +47,7 @@ pub fn choose_pairs(sites: [Site], gap: Gap, limit: Size?, edit rng: Rng) -> Lis
     (Size(first), by_start[sites.size - (totals[first] - number)])
   })
 
+  // Each distant pair has a number, which is among those of its first site.
   prove every first in 0..sites.size {
     every place in 0..sites.size {
       if limit is none and sites[by_start[place]].start - sites[first].end >= gap {

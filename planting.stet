@@ -56,14 +56,9 @@ pub fn choose_mistakes<Token: Owned + Copy + Equal>(
       is_worth_planting(candidate(kind, number, insertions), tokens)
     })
 
-    spec before = chosen
-    for at, number in numbers {
-      invariant every mistake in before { chosen.has(mistake) }
-      invariant every earlier in numbers[..at] { chosen.has(candidate(kind, earlier, insertions)) }
+    for number in numbers { chosen.push(candidate(kind, number, insertions)) }
 
-      chosen.push(candidate(kind, number, insertions))
-    }
-
+    // Each mistake of this kind is the candidate of some number, so it was drawn.
     prove every mistake: Mistake<Token> {
       if limit is none and mistake.kind() == kind and is_plantable(mistake, tokens, insertions) {
         chosen.has(mistake)
@@ -71,8 +66,6 @@ pub fn choose_mistakes<Token: Owned + Copy + Equal>(
     } by {
       spec number = number_of(mistake, insertions)
       prove 0 <= number < count
-      prove candidate(kind, number, insertions) == mistake
-      prove numbers.has(number)
     }
   }
 

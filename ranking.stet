@@ -87,25 +87,17 @@ pub fn rank<Token: Owned + Copy + Key>(
   }
 
   groups = trials.group_by(trial => (trial.mistake.kind(), token_of(trial)))
-  prove every trial in trials { groups.has((trial.mistake.kind(), token_of(trial))) }
-
   var standings = List<Standing<Token>>()
   for (kind, token), group in groups {
-    invariant every key, _ in groups {
-      _rest.has(key) or any each in standings { heading(each) == key }
-    }
-
     invariant every each in standings { not _rest.has(heading(each)) }
-    invariant standings.all_distinct(each => heading(each))
-    invariant every each in standings {
-      groups.get(heading(each)) is some(its_trials) and stands_for(each, its_trials)
-    }
 
     standings.push(standing_of(kind, token, group))
   }
 
   spec unsorted = standings
   standings.sort_by_int(standing => standing.summary.score)
+
+  // Sorting keeps every line, and each line's group is just the trials under its heading.
   proof permutation_distinct(standings, unsorted, each => heading(each))
   prove every key, _ in groups {
     any each in standings { heading(each) == key }

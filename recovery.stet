@@ -89,7 +89,6 @@ pub fn grade<Token: Owned + Copy + Key, E>(
   for input, tokens in inputs {
     invariant checked.size == input
     invariant every at, each in checked { each.input == at and is_subject(each, inputs, parse) }
-    invariant every each in inputs[..input] { is_valid(each, parse) }
 
     checked.push(subject_of(input, tokens, parse))
   }
@@ -97,8 +96,8 @@ pub fn grade<Token: Owned + Copy + Key, E>(
   alphabet = tokens_to_insert(inputs, insertions)
   var report = Report<Token> { inputs }
   for done, subject in checked {
-    invariant identical(report.inputs, inputs) and has_true_singles(report, parse)
-    invariant has_true_pairs(report, options, parse)
+    // The report is true so far, and has all the mistakes of the inputs that are done.
+    invariant has_true_singles(report, parse) and has_true_pairs(report, options, parse)
     invariant if options.mistakes_per_kind is none { covers(report, done, alphabet) }
 
     var rng = random.stream(options.seed, subject.input)
@@ -134,11 +133,7 @@ fn grade_singles<Token: Owned + Copy + Equal, E>(
   claim if succeeds and is_ready { has_true_singles(report, parse) }
   claim if always_answers(parse) { succeeds }
 
-  for at, mistake in chosen {
-    invariant adds_singles(before, report, subject.input)
-    invariant every each in chosen[..at] { is_reported(report, subject.input, each) }
-    invariant if is_ready { has_true_singles(report, parse) }
-
+  for mistake in chosen {
     record_mistake(edit report, subject, mistake, subject.parse_broken([mistake], parse))
   }
 }

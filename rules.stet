@@ -49,6 +49,7 @@ pub spec fn leads_to<Token: Owned + Copy + Equal, E>(
     and measure(whole.nodes, site_of(mistake, tokens.size), answer) == recovery
 }
 
+// Whether each trial and each accepted edit is what planting its mistake leads to.
 pub spec fn has_true_singles<Token: Owned + Copy + Equal, E>(
   report: Report<Token>,
   parse: fn([Token]) -> Parse fails E,
@@ -102,6 +103,7 @@ pub spec fn pair_leads_to<Token: Owned + Copy + Equal, E>(
   }
 }
 
+// The same for each pair.
 pub spec fn has_true_pairs<Token: Owned + Copy + Equal, E>(
   report: Report<Token>,
   options: Options,

@@ -19,6 +19,7 @@ pub fn draw(count: Size, limit: Size?, edit rng: Rng, is_wanted: fn(Size) -> Boo
     var moved = Map<Size, Size>()
     spec var places = range_list(0, count)  // Where each number is in the shuffle.
     for place in 0..count {
+      // The numbers from this place on are just those not yet looked at, and each is there once.
       invariant every at in place..count {
         0 <= (moved.get(at) else at) < count and places[moved.get(at) else at] == at
       }
