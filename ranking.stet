@@ -49,6 +49,13 @@ pub spec fn heading<Token: Owned>(standing: Standing<Token>) -> (Kind, Token?) {
   (standing.kind, standing.token)
 }
 
+// Whether the lowest score is first, and so on down, and no two lines have the same heading.
+pub spec fn is_in_order<Token: Owned + Equal>(standings: [Standing<Token>]) -> Bool {
+  standings.all_distinct(standing => heading(standing)) and every j in 0..standings.size {
+    every i in 0..j { standings[i].summary.score <= standings[j].summary.score }
+  }
+}
+
 // Whether a line has the counts and the mean score of these trials, and the worst of them.
 pub spec fn stands_for<Token: Owned + Equal>(
   standing: Standing<Token>,
@@ -69,16 +76,13 @@ pub fn rank<Token: Owned + Copy + Key>(
   trials: [Trial<Token>],
   token_of: fn(Trial<Token>) -> Token?,
 ) -> List<Standing<Token>> {
-  claim every j in 0..result.size {
-    every i in 0..j { result[i].summary.score <= result[j].summary.score }
-  }
+  claim is_in_order(result)
 
-  // Each trial's group has just one line, which is made from the whole group and nothing else.
+  // Each trial's group has a line, which is made from the whole group and nothing else.
   claim every trial in trials {
     any standing in result { heading(standing) == (trial.mistake.kind(), token_of(trial)) }
   }
 
-  claim result.all_distinct(standing => heading(standing))
   claim every standing in result {
     stands_for(
       standing,

@@ -3,7 +3,8 @@ import ./mistakes { Mistake, site_of }
 import ./pairing { Hidden }
 import ./parses { Parse }
 import ./printing { report_text }
-import ./ranking { Standing, Summary, mean_score, rank, stands_for, summarize, token_involved }
+import ./ranking { Standing, Summary, rank, summarize, token_involved }
+import ./ranking { heading, is_in_order, mean_score, stands_for }
 import ./scoring { Recovery, measure }
 import ./subjects { Subject }
 
@@ -38,6 +39,11 @@ pub fn Report.summary(self) -> Summary? {
 
 // Ranks the kinds of mistake, worst first. A kind that has no trials is left out.
 pub fn Report.ranking<Token: Owned + Copy + Key>(self) -> List<Standing<Token>> {
+  claim is_in_order(result)
+  claim every trial in @trials {
+    any standing in result { standing.kind == trial.mistake.kind() }
+  }
+
   claim every standing in result {
     standing.token is none
       and stands_for(standing, @trials.filter(trial => trial.mistake.kind() == standing.kind))
@@ -56,7 +62,25 @@ pub fn Report.ranking<Token: Owned + Copy + Key>(self) -> List<Standing<Token>> 
 // The same in more detail, where deleting ")" and deleting ";" are ranked separately. A swap goes
 // by its first token, and a truncation by the last token that it left.
 pub fn Report.ranking_by_token<Token: Owned + Copy + Key>(self) -> List<Standing<Token>> {
-  rank(@trials, trial => token_involved(trial.mistake, @inputs[trial.input]))
+  claim is_in_order(result)
+  claim every trial in @trials {
+    any standing in result {
+      heading(standing) == (trial.mistake.kind(), @token_of(trial))
+    }
+  }
+
+  claim every standing in result {
+    stands_for(
+      standing,
+      @trials.filter(trial => (trial.mistake.kind(), @token_of(trial)) == heading(standing)),
+    )
+  }
+
+  rank(@trials, trial => @token_of(trial))
+}
+
+fn Report.token_of<Token: Owned + Copy>(self, trial: Trial<Token>) -> Token? {
+  token_involved(trial.mistake, @inputs[trial.input])
 }
 
 // Lays the report out as plain text, with up to this many examples in each section.
