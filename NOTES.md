@@ -28,10 +28,14 @@
 - An empty node that touches the edit counts as overlapping it.
 - Two equal nodes in the original need two matches. Extra nodes in a broken parse cost nothing.
 - If every node overlaps the edit, that third of the score is given in full.
-- Of two diagnostics that are equally near, the earlier in the input is the complaint.
+- Of two diagnostics that are equally near, the earlier in the input is the complaint. Of two at
+  the same position, it's the first listed, which only decides the message.
 - If a pair's only fitting complaint would do for either mistake, it goes to the nearer, or on a
   tie to the first.
 - Pairs don't affect scores or rankings. If single mistakes are sampled, pairs come from that sample.
+- Each input is sampled afresh, even if two are equal. The options for pairs don't change which
+  single mistakes are sampled.
+- An empty list of insertions means that nothing is inserted.
 - The overall summary gives each trial the same weight, so insertions, which are the most numerous,
   usually dominate it.
 - A kind with no trials isn't ranked. Kinds that tie keep the order of their first trials.

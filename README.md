@@ -96,24 +96,54 @@ tokens takes about 3 seconds.
   complaint landed when it was planted alone. Only mistakes that draw a complaint alone are paired.
 
 ## What's proved and what's tested
-These are proved, for calls that return. Where tokens matter, the proofs take them to be integers.
-- Applying a mistake makes exactly the edit that it names, and a mistake that passes the test for
-  being worth planting changes the input at its own position.
-- Every token outside a single edit is mapped back to where it came from, and the edit's shift adds
-  nothing to a distance.
-- A mistake's parse is recorded as accepted, and not as a trial, exactly if it has no diagnostics.
-- A recovery's distance is that of the nearest diagnostic, and all the others are false errors.
-- A node that overlaps the edit is never lost. Any other is lost exactly if no node of the broken
-  parse is left to match it.
+The proofs cover calls that return, so they don't rule out a panic or a parser that never ends.
+Where tokens matter, they take them to be integers. Those about `grade` and `inspect` hold for any
+parser that edits nothing and uses no ports. rules.stet and proved.stet have the exact terms.
+
+**Proved of a report from `grade`**
+- Each trial's mistake changes its input and draws a complaint, and its recovery is measured from
+  what the parser returns for just that edit. Each accepted edit changes its input and draws none.
+- Unless you ask for a sample, every mistake that changes the token at its own position is reported,
+  with your insertions or else the tokens of all the inputs.
+- A pair's mistakes each draw a complaint alone, and have at least `pair_gap` tokens between them.
+  It's listed as accepted exactly if they draw none together. Otherwise its verdict is that of the
+  rule above for what's hidden, and one complaint never counts for both.
+- The parser accepts every input, and nothing listed comes from an answer with a position
+  outside the tokens. If the inputs are valid, and the parser always answers with positions inside
+  its tokens, nothing is refused.
+
+**Proved of the measures**
+- Applying a mistake makes exactly the edit that it names.
+- Every token outside an edit, or outside both edits of a pair, is mapped back to where it came
+  from. A single edit's shift adds nothing to a distance.
+- The complaint is the nearest diagnostic, or the earlier of two that are equally near. The distance
+  is its own, and all the others are false errors.
+- A node that overlaps the edit is never lost, and nor is one that only moved, if equal nodes each
+  have a copy. Any other is lost, unless it's beside an inserted token and took that in.
 - A score is 1000 exactly if the distance is 0 with no false errors and no lost nodes. With the same
   nodes at stake, a recovery that's no worse in any way never scores lower.
-- A ranking is in order of score, lowest first.
-- Given where a pair's complaints landed in the original, neither mistake is called hidden exactly
-  if each can be given a complaint of its own.
-- The check of a parse's positions passes exactly if all are inside the input and no node ends
-  before it starts.
+- `inspect` measures a mistake as `grade` does, and lists as many nodes as it counts lost.
 
-The rest is only tested: that `grade` puts those parts together, which mistakes and pairs it chooses,
-sampling, mapping positions back past two edits, which nodes overlap when they're empty, the
-refusals, a ranking's groups and averages, and the text. Trials and pairs are compared with a slow,
-independent model, on generated inputs and an erratic parser.
+**Proved of a ranking**
+- `report.ranking()` has one line for each kind that has trials, lowest score first. A line has the
+  count, the perfect count and the mean score of all that kind's trials, and one that scored lowest.
+- So does a ranking by token, for each of its groups. Which token a mistake is filed under is only
+  tested.
+- `report.summary()` has the count and the mean score of all the trials.
+
+**Only tested**
+- That a report has nothing twice, the order of its lists, and that it has every distant pair when
+  there's no limit. The function that chooses pairs is proved to leave none out.
+- A sample's size, its fairness and the seed's effect. The function that draws one is proved to give
+  no repeats, and to stop short only when there's no more to draw.
+- The options' defaults, the score's exact formula, the other averages, and the order of ties in a
+  ranking.
+- Which `Problem` a refusal gives, and the text of a report.
+- That a project whose parser has effects can add the package and prove its own claims, and that
+  sampling 100,000 tokens takes one parse for each thing reported (test/importer.sh).
+
+Trials and pairs are also compared with a slow, independent model, on generated inputs and an
+erratic parser. Samples are compared with whole reports, and rankings with a model of their own.
+
+**Checked at run time:** that a mistake given to `inspect` or `apply` fits the tokens, and any index
+or sum that the compiler couldn't prove safe. Those panic if they fail.
