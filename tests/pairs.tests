@@ -1,4 +1,4 @@
-import recovery { Diagnostic, Options, Pair, Parse, grade }
+import recovery { Diagnostic, Hidden, Options, Pair, Parse, grade }
 import ./toys { inputs, quitting, skipping }
 
 const long_input = "abababababababababab"
@@ -34,4 +34,37 @@ test "two mistakes that cancel out are listed separately, and aren't called hidd
   report = grade(inputs([long_input]), Options { pairs_per_input: none }, even_size)
   expect report.accepted_pairs.has(Pair { input: 0, first: :delete(0), second: :delete(19) })
   expect report.pairs.is_empty()
+}
+
+// Stops at its first complaint, and then says so at the end of the input.
+fn signing_off(tokens: [Char]) -> Parse {
+  var parse = quitting(tokens)
+  if not parse.diagnostics.is_empty() {
+    parse.diagnostics.push(Diagnostic { at: tokens.size, message: "gave up" })
+  }
+
+  parse
+}
+
+test "a false error that the first mistake draws anyway doesn't show that the second was seen" {
+  pairs = grade(inputs([long_input]), Options { pairs_per_input: none }, signing_off).pairs
+  expect pairs.size > 500 and pairs.all(trial => trial.hidden == :second)
+}
+
+// Stops at a "y", or at the first ";" after an "x".
+fn noticing_late(tokens: [Char]) -> Parse {
+  for at, token in tokens {
+    if token == 'y' or (token == ';' and tokens[..at].has('x')) {
+      return Parse { diagnostics: [Diagnostic { at }] }
+    }
+  }
+
+  Parse {}
+}
+
+test "a mistake that's noticed late isn't hidden by one that the parser never reached" {
+  report = grade(inputs(["abcdefgh;ij"]), insertions: ['x', 'y'], noticing_late)
+  (y_at, hidden) = each((8, Hidden.first), (9, Hidden.second), (10, Hidden.second))
+  pair = Pair<Char> { input: 0, first: :insert(0, 'x'), second: :insert(y_at, 'y') }
+  expect report.pairs.first_where(trial => trial.pair == pair)?.hidden == hidden
 }
