@@ -1,7 +1,7 @@
 // What it means for a report to be true of a parser. The claims of `grade` are in these terms.
 import ./mistakes { Mistake, apply_all, site_of }
-import ./pairing { Half, Hidden, judge }
-import ./parses { Parse, is_inside }
+import ./pairing { Half, Hidden, judge, position_without_pair }
+import ./parses { Diagnostic, Parse, is_inside }
 import ./planting { is_plantable, is_worth_planting }
 import ./recovery { Options }
 import ./reports { Pair, Report }
@@ -98,9 +98,55 @@ pub spec fn pair_leads_to<Token: Owned + Copy + Equal, E>(
             and is_inside(answer, apply_all([pair.first, pair.second], tokens).size)
             and judge(first, second, answer.diagnostics, options.pair_slack) returns _
             and judge(first, second, answer.diagnostics, options.pair_slack) == hidden
+            and parse(apply_all([pair.first], tokens)) returns first_answer
+            and parse(apply_all([pair.second], tokens)) returns second_answer
+            and if hidden is some(verdict) {
+              is_borne_out(
+                verdict,
+                one.complaint,
+                other.complaint,
+                first_answer.diagnostics.map(each => {
+                  Diagnostic { ..each, at: first.site.original_position(each.at) }
+                }),
+                second_answer.diagnostics.map(each => {
+                  Diagnostic { ..each, at: second.site.original_position(each.at) }
+                }),
+                answer.diagnostics.map(each => {
+                  Diagnostic { ..each, at: position_without_pair(first.site, second.site, each.at) }
+                }),
+              )
+            } else {
+              true
+            }
         }
     }
   }
+}
+
+// Whether a verdict fits what the parser says of each mistake alone and of both together, whatever
+// the rule for judging may be. Each position is one in the original.
+spec fn is_borne_out(
+  hidden: Hidden,
+  first_complaint: Diagnostic,
+  second_complaint: Diagnostic,
+  first: [Diagnostic],
+  second: [Diagnostic],
+  together: [Diagnostic],
+) -> Bool {
+  // If a mistake adds nothing to what the other draws, they weren't both seen.
+  (hidden != :neither
+      or ((any each in together { is_beyond(each, first, together) })
+        and any each in together { is_beyond(each, second, together) }))
+    // If its complaint is still there, and isn't down to the other, it wasn't hidden.
+    and (hidden is :neither | :second or not is_beyond(first_complaint, second, together))
+    and (hidden is :neither | :first or not is_beyond(second_complaint, first, together))
+    // If either's complaint is still there, they weren't both hidden.
+    and (hidden != :both or not (together.has(first_complaint) or together.has(second_complaint)))
+}
+
+// Whether a pair draws this diagnostic more often than one of its mistakes does alone.
+spec fn is_beyond(diagnostic: Diagnostic, alone: [Diagnostic], together: [Diagnostic]) -> Bool {
+  together.count(each => each == diagnostic) > alone.count(each => each == diagnostic)
 }
 
 // The same for each pair.
