@@ -15,7 +15,7 @@
 3. A distance counts the tokens between the complaint and the edit. The edit's shift adds nothing.
 4. Every planted mistake changes my input, in just the way that the report says.
 5. A mistake is only called hidden if my parser complains of it alone, and the other is far away.
-   One complaint never counts for both.
+   One complaint never counts for both, and nor are both called seen if one adds no diagnostic.
 6. The ranking begins with the worst kind, and a better recovery never gets a lower score.
 7. An input that isn't valid, or a position that's outside the input, is refused and not graded.
 
@@ -30,6 +30,8 @@
 - If every node overlaps the edit, that third of the score is given in full.
 - Of two diagnostics that are equally near, the earlier in the input is the complaint. Of two at
   the same position, it's the first listed, which only decides the message.
+- A mistake's own complaint may be one that the other of its pair draws too. It still counts if the
+  pair draws more diagnostics than the other does alone, or if nothing else counts for either.
 - If a pair's only fitting complaint would do for either mistake, it goes to the nearer, or on a
   tie to the first.
 - Pairs don't affect scores or rankings. If single mistakes are sampled, pairs come from that sample.

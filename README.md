@@ -93,7 +93,9 @@ tokens takes about 3 seconds.
   the share of nodes kept. One bad recovery in a long input loses only a small share of its nodes,
   so compare scores from the same inputs.
 - **One of a pair is hidden** if it has no diagnostic of its own, either near it or near where its
-  complaint landed when it was planted alone. Only mistakes that draw a complaint alone are paired.
+  complaint landed when it was planted alone. A diagnostic that the other mistake draws anyway, with
+  the same position and message, isn't its own. NOTES.md has the rule for a complaint that both
+  draw. Only mistakes that draw a complaint alone are paired.
 
 ## What's proved and what's tested
 The proofs cover calls that return, so they don't rule out a panic or a parser that never ends.
@@ -108,6 +110,8 @@ parser that edits nothing and uses no ports. rules.stet and proved.stet have the
 - A pair's mistakes each draw a complaint alone, and have at least `pair_gap` tokens between them.
   It's listed as accepted exactly if they draw none together. Otherwise its verdict is that of the
   rule above for what's hidden, and one complaint never counts for both.
+- If one mistake adds no diagnostic to those that the other draws alone, the verdict is never
+  `:neither`. If its complaint is still there, and the other doesn't draw it, it's never hidden.
 - The parser accepts every input, and nothing listed comes from an answer with a position
   outside the tokens. If the inputs are valid, and the parser always answers with positions inside
   its tokens, nothing is refused.
@@ -140,7 +144,8 @@ parser that edits nothing and uses no ports. rules.stet and proved.stet have the
   ranking.
 - Which `Problem` a refusal gives, and the text of a report.
 - That a project whose parser has effects can add the package and prove its own claims, and that
-  sampling 100,000 tokens takes one parse for each thing reported (test/importer.sh).
+  sampling 100,000 tokens takes one parse for each thing reported, and one more for each of a pair's
+  mistakes that draws false errors alone (test/importer.sh).
 
 Trials and pairs are also compared with a slow, independent model, on generated inputs and an
 erratic parser. Samples are compared with whole reports, and rankings with a model of their own.

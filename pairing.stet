@@ -83,20 +83,44 @@ spec fn counts_partners(
 // Which of a pair's mistakes drew no complaint of its own.
 pub type Hidden = neither | first | second | both
 
-// One mistake of a pair, and where in the original its complaint landed when it was planted alone.
-pub data Half { site: Site, complaint_alone: Int }
+// One mistake of a pair, and what it drew when it was planted alone, at positions in the original.
+// The diagnostics are its complaint and its false errors.
+pub data Half { site: Site, complaint: Diagnostic, diagnostics: List<Diagnostic> }
 
-// A parser may only be able to notice a mistake long after it, as with an unclosed bracket. So the
-// place where it did so before counts as well as the mistake's own.
-fn Half.is_answered_at(self, at: Int, slack: Size) -> Bool {
-  claim result == answers(at, self, slack)
+// Whether one of a pair's diagnostics can count for this mistake.
+fn Half.is_answered_by(
+  self,
+  found: Diagnostic,
+  other: Half,
+  together: [Diagnostic],
+  slack: Size,
+) -> Bool {
+  claim result == answers(found, self, other, together, slack)
 
-  @site.distance_to(at) <= slack or (at - @complaint_alone).abs() <= slack
+  // Its own complaint counts, as long as it adds to what the other mistake draws.
+  if found == @complaint and together.size > other.diagnostics.size { return true }
+
+  // A parser may only be able to notice a mistake long after it, as with an unclosed bracket. So
+  // the place where it did so before counts as well as the mistake's own.
+  is_near = @site.distance_to(found.at) <= slack or (found.at - @complaint.at).abs() <= slack
+
+  // What the other mistake draws anyway says nothing about this one.
+  is_near and together.count(each => each == found) > other.diagnostics.count(each => each == found)
 }
 
-spec fn answers(at: Int, half: Half, slack: Int) -> Bool {
-  half.site.start - slack <= at <= half.site.end + slack
-    or half.complaint_alone - slack <= at <= half.complaint_alone + slack
+spec fn answers(
+  found: Diagnostic,
+  half: Half,
+  other: Half,
+  together: [Diagnostic],
+  slack: Int,
+) -> Bool {
+  if other.diagnostics.count(each => each == found) < together.count(each => each == found) {
+    half.site.start - slack <= found.at <= half.site.end + slack
+      or half.complaint.at - slack <= found.at <= half.complaint.at + slack
+  } else {
+    found == half.complaint and other.diagnostics.size < together.size
+  }
 }
 
 // Maps a position back to the original, from an input with both mistakes in it. The second was
@@ -107,65 +131,108 @@ pub fn position_without_pair(first: Site, second: Site, at: Int) -> Int {
 
 // Judges the diagnostics for an input with both mistakes in it. Returns none if it was accepted.
 pub fn judge(first: Half, second: Half, diagnostics: [Diagnostic], slack: Size) -> Hidden? {
-  spec positions = diagnostics.map(each => position_without_pair(first.site, second.site, each.at))
+  spec together = diagnostics.map(each => {
+    Diagnostic { ..each, at: position_without_pair(first.site, second.site, each.at) }
+  })
 
   claim (result is none) == diagnostics.is_empty()
-  claim if result is some(hidden) { is_fair(hidden, first, second, positions, slack) }
+  claim if result is some(hidden) { is_fair(hidden, first, second, together, slack) }
 
   if diagnostics.is_empty() { return none }
 
-  landed = diagnostics.map(each => position_without_pair(first.site, second.site, each.at))
+  landed = diagnostics.map(each => {
+    Diagnostic { ..each, at: position_without_pair(first.site, second.site, each.at) }
+  })
+
   which_hidden(first, second, landed, slack)
 }
 
-// Whether this is the right verdict on complaints at these positions in the original.
-spec fn is_fair(hidden: Hidden, first: Half, second: Half, positions: [Int], slack: Int) -> Bool {
-  // Both are seen exactly if each can be given a complaint of its own.
-  are_both_seen = any i in 0..positions.size {
-    any j in 0..positions.size {
-      i != j and answers(positions[i], first, slack) and answers(positions[j], second, slack)
+// Whether this is the right verdict on a pair's diagnostics, at their positions in the original.
+spec fn is_fair(
+  hidden: Hidden,
+  first: Half,
+  second: Half,
+  together: [Diagnostic],
+  slack: Int,
+) -> Bool {
+  // Both are seen exactly if each can be given a diagnostic of its own.
+  are_both_seen = any i in 0..together.size {
+    any j in 0..together.size {
+      i != j
+        and answers(together[i], first, second, together, slack)
+        and answers(together[j], second, first, together, slack)
     }
   }
 
-  // Otherwise a complaint that would do for either goes to the nearer, or on a tie to the first.
-  match hidden {
-    :neither => are_both_seen
-    :second => not are_both_seen and any at in positions {
-      answers(at, first, slack)
-        and (not answers(at, second, slack) or gap_to(at, first) <= gap_to(at, second))
+  is_either_seen = any each in together {
+    answers(each, first, second, together, slack) or answers(each, second, first, together, slack)
+  }
+
+  if are_both_seen {
+    hidden == :neither
+  } else if is_either_seen {
+    any each in together {
+      spec suits_first = answers(each, first, second, together, slack)
+      spec suits_second = answers(each, second, first, together, slack)
+      hidden != :both and hidden == one_at_most(suits_first, suits_second, each.at, first, second)
     }
-    :first => not are_both_seen and any at in positions {
-      answers(at, second, slack)
-        and (not answers(at, first, slack) or gap_to(at, second) < gap_to(at, first))
-    }
-    :both => every at in positions {
-      not answers(at, first, slack) and not answers(at, second, slack)
-    }
+  } else {
+    has_first = together.has(first.complaint)
+    has_second = together.has(second.complaint)
+    hidden == one_at_most(has_first, has_second, first.complaint.at, first, second)
+  }
+}
+
+// The verdict on a diagnostic that can count for just one mistake. If it would do for either, it
+// goes to the nearer, or on a tie to the first.
+spec fn one_at_most(
+  suits_first: Bool,
+  suits_second: Bool,
+  at: Int,
+  first: Half,
+  second: Half,
+) -> Hidden {
+  if suits_first and (not suits_second or gap_to(at, first) <= gap_to(at, second)) {
+    :second
+  } else if suits_second {
+    :first
+  } else {
+    :both
   }
 }
 
 spec fn gap_to(at: Int, half: Half) -> Int { max(0, max(half.site.start - at, at - half.site.end)) }
 
-// The positions are those of the complaints, in the original.
-fn which_hidden(first: Half, second: Half, positions: [Int], slack: Size) -> Hidden {
-  claim is_fair(result, first, second, positions, slack)
+// The diagnostics have their positions in the original.
+fn which_hidden(first: Half, second: Half, together: [Diagnostic], slack: Size) -> Hidden {
+  claim is_fair(result, first, second, together, slack)
 
-  for_first = positions.find_where(at => first.is_answered_at(at, slack))
-  for_second = positions.find_where(at => second.is_answered_at(at, slack))
+  for_first = together.find_where(each => first.is_answered_by(each, second, together, slack))
+  for_second = together.find_where(each => second.is_answered_by(each, first, together, slack))
   match (for_first, for_second) {
-    (none, none) => :both
     (none, some(_)) => :first
     (some(_), none) => :second
     (some(i), some(j)) => {
-      has_another = i != j
-        or positions[i + 1..].any(
-          at => first.is_answered_at(at, slack) or second.is_answered_at(at, slack)
-        )
-      if has_another { return :neither }
+      has_another = i != j or together[i + 1..].any(each => {
+        first.is_answered_by(each, second, together, slack)
+          or second.is_answered_by(each, first, together, slack)
+      })
 
-      // The only complaint would do for either, so it goes to the nearer.
-      at = positions[i]
-      if first.site.distance_to(at) <= second.site.distance_to(at) { :second } else { :first }
+      if has_another { :neither } else { farther_from(together[i].at, first, second) }
+    }
+
+    // A complaint that's still there is one that both mistakes draw, as two unclosed brackets do.
+    // That shows that one of them was seen.
+    (none, none) => match (together.has(first.complaint), together.has(second.complaint)) {
+      (false, false) => :both
+      (false, true) => :first
+      (true, false) => :second
+      (true, true) => farther_from(first.complaint.at, first, second)
     }
   }
+}
+
+// A complaint that would do for either mistake goes to the nearer, which leaves this one hidden.
+fn farther_from(at: Int, first: Half, second: Half) -> Hidden {
+  if first.site.distance_to(at) <= second.site.distance_to(at) { :second } else { :first }
 }

@@ -24,9 +24,18 @@ test "the pairs are just those that are far enough apart" (spans: Few, extra: Sm
 
 // Tokens 5 and 20 of 30 are deleted, so the mistakes are at 5 and 19 in the broken input.
 fn verdict(positions: [Int], alone: (Int, Int) = (6, 21), slack: Size = 0) -> Hidden? {
-  first = Half { site: Site { start: 5, end: 6, added: 0 }, complaint_alone: alone.0 }
-  second = Half { site: Site { start: 20, end: 21, added: 0 }, complaint_alone: alone.1 }
-  judge(first, second, positions.map(at => Diagnostic { at }), slack)
+  judge(
+    deleted(5, [alone.0]),
+    deleted(20, [alone.1]),
+    positions.map(at => Diagnostic { at }),
+    slack,
+  )
+}
+
+// A deletion that draws diagnostics at these positions when it's alone. The first is its complaint.
+fn deleted(start: Size, positions: [Int]) -> Half {
+  diagnostics = positions.map(at => Diagnostic { at })
+  Half { site: Site { start, end: start + 1, added: 0 }, complaint: diagnostics[0], diagnostics }
 }
 
 expect verdict([]) is none
@@ -52,4 +61,26 @@ test "one complaint doesn't count for both" {
   expect verdict([28], alone: (30, 30)) == :first
   expect verdict([5], alone: (6, 6)) == :second
   expect verdict([28, 28], alone: (30, 30)) == :neither
+}
+
+test "a false error only counts for the other mistake if it's repeated, or its message changes" {
+  (first, second) = (deleted(5, [6, 21]), deleted(20, [21]))
+  (early, late) = (Diagnostic { at: 5 }, Diagnostic { at: 19 })
+  expect judge(first, second, [early, late], 0) == :second
+  expect judge(first, second, [early, late, late], 0) == :neither
+  expect judge(first, second, [early, Diagnostic { ..late, message: "new" }], 0) == :neither
+}
+
+test "the second mistake's false errors don't pass for a late complaint about the first" {
+  together = [Diagnostic { at: 19 }, Diagnostic { at: 28 }]
+  expect judge(deleted(5, [30]), deleted(20, [21, 30]), together, 2) == :first
+}
+
+test "a diagnostic that both mistakes draw goes to the one whose complaint it is" {
+  expect judge(deleted(5, [22]), deleted(20, [21, 22]), [Diagnostic { at: 20 }], 2) == :second
+  expect judge(deleted(5, [6, 7]), deleted(20, [7]), [Diagnostic { at: 6 }], 2) == :first
+}
+
+test "a complaint that both mistakes draw still counts for one, if the other gets a new one" {
+  expect verdict([19, 25], alone: (27, 27)) == :neither
 }

@@ -10,7 +10,8 @@ import ./planting { choose_mistakes, is_worth_planting, tokens_to_insert }
 import ./ranking
 import ./reports { record_mistake }
 import ./rules { adds_singles, always_answers, covers, is_reported }
-import ./rules { has_true_pairs, has_true_singles, is_subject, is_valid }
+import ./rules { has_true_pairs, has_true_singles, is_half, is_subject, is_valid, leads_to }
+import ./rules { pair_leads_to, verdicts_are_borne_out }
 import ./scoring { lost_nodes, measure }
 import ./subjects { Subject, subject_of }
 
@@ -170,13 +171,44 @@ fn grade_pairs<Token: Owned + Copy + Equal, E>(
 
     pair = Pair { input: subject.input, first: trials[i].mistake, second: trials[j].mistake }
     parsed = subject.parse_broken([pair.first, pair.second], parse)
-    first = Half { site: sites[i], complaint_alone: trials[i].recovery.complaint.at }
-    second = Half { site: sites[j], complaint_alone: trials[j].recovery.complaint.at }
-    match judge(first, second, parsed.diagnostics, options.pair_slack) {
+    first = half_of(subject, trials[i], parse)
+    second = half_of(subject, trials[j], parse)
+    proof verdicts_are_borne_out(first, second, parsed.diagnostics, options.pair_slack)
+    prove if is_ready { is_half(first, pair.first, subject.tokens, parse) }
+    prove if is_ready { is_half(second, pair.second, subject.tokens, parse) }
+    prove second.site.start - first.site.end >= options.pair_gap
+    verdict = judge(first, second, parsed.diagnostics, options.pair_slack)
+    prove if is_ready { pair_leads_to(pair, verdict, subject.tokens, options, parse) }
+    match verdict {
       some(hidden) => report.pairs.push(PairTrial { pair, hidden })
       none => report.accepted_pairs.push(pair)
     }
   }
+}
+
+// A trial only counts its false errors, since there can be one for each token. So if it had any,
+// this parses it again to find them.
+fn half_of<Token: Owned + Copy + Equal, E>(
+  subject: Subject<Token>,
+  trial: Trial<Token>,
+  parse: fn([Token]) -> Parse fails E,
+) -> Half fails E | Problem<Token> {
+  claim if succeeds and leads_to(trial.mistake, trial.recovery, subject.tokens, parse) {
+    is_half(result, trial.mistake, subject.tokens, parse)
+      and result.diagnostics.has(result.complaint)
+  }
+
+  claim if succeeds { result.site == site_of(trial.mistake, subject.tokens.size) }
+  claim if always_answers(parse) { succeeds }
+
+  site = site_of(trial.mistake, subject.tokens.size)
+  complaint = trial.recovery.complaint
+  if trial.recovery.false_errors == 0 { return Half { site, complaint, diagnostics: [complaint] } }
+
+  diagnostics = subject.parse_broken([trial.mistake], parse).diagnostics
+    .map(each => { Diagnostic { ..each, at: site.original_position(each.at) } })
+
+  Half { site, complaint, diagnostics }
 }
 
 // A closer look at one mistake.

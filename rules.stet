@@ -64,6 +64,28 @@ pub spec fn has_true_singles<Token: Owned + Copy + Equal, E>(
     }
 }
 
+// Whether the mistake draws a complaint alone, and the half has its site, that complaint and all
+// the diagnostics that it draws.
+pub spec fn is_half<Token: Owned + Copy + Equal, E>(
+  half: Half,
+  mistake: Mistake<Token>,
+  tokens: [Token],
+  parse: fn([Token]) -> Parse fails E,
+) -> Bool {
+  opaque
+
+  (any recovery: Recovery {
+    leads_to(mistake, recovery, tokens, parse) and half.complaint == recovery.complaint
+  })
+    and mistake.fits(tokens.size)
+    and half.site == site_of(mistake, tokens.size)
+    and apply_all([mistake], tokens) returns _
+    and parse(apply_all([mistake], tokens)) returns answer
+    and half.diagnostics == answer.diagnostics.map(each => {
+      Diagnostic { ..each, at: half.site.original_position(each.at) }
+    })
+}
+
 // Whether both mistakes draw a complaint alone, are far apart, and get this verdict together. With
 // no verdict, that's whether the parser accepts them.
 pub spec fn pair_leads_to<Token: Owned + Copy + Equal, E>(
@@ -75,78 +97,71 @@ pub spec fn pair_leads_to<Token: Owned + Copy + Equal, E>(
 ) -> Bool {
   opaque
 
-  any one: Recovery {
-    any other: Recovery {
-      leads_to(pair.first, one, tokens, parse)
-        and leads_to(pair.second, other, tokens, parse)
-        and pair.first.fits(tokens.size)
-        and pair.second.fits(tokens.size)
-        and {
-          spec first = Half {
-            site: site_of(pair.first, tokens.size),
-            complaint_alone: one.complaint.at,
-          }
-
-          spec second = Half {
-            site: site_of(pair.second, tokens.size),
-            complaint_alone: other.complaint.at,
-          }
-
-          second.site.start - first.site.end >= options.pair_gap
-            and apply_all([pair.first, pair.second], tokens) returns _
-            and parse(apply_all([pair.first, pair.second], tokens)) returns answer
-            and is_inside(answer, apply_all([pair.first, pair.second], tokens).size)
-            and judge(first, second, answer.diagnostics, options.pair_slack) returns _
-            and judge(first, second, answer.diagnostics, options.pair_slack) == hidden
-            and parse(apply_all([pair.first], tokens)) returns first_answer
-            and parse(apply_all([pair.second], tokens)) returns second_answer
-            and if hidden is some(verdict) {
-              is_borne_out(
-                verdict,
-                one.complaint,
-                other.complaint,
-                first_answer.diagnostics.map(each => {
-                  Diagnostic { ..each, at: first.site.original_position(each.at) }
-                }),
-                second_answer.diagnostics.map(each => {
-                  Diagnostic { ..each, at: second.site.original_position(each.at) }
-                }),
-                answer.diagnostics.map(each => {
-                  Diagnostic { ..each, at: position_without_pair(first.site, second.site, each.at) }
-                }),
-              )
-            } else {
-              true
-            }
+  any first: Half {
+    any second: Half {
+      is_half(first, pair.first, tokens, parse)
+        and is_half(second, pair.second, tokens, parse)
+        and second.site.start - first.site.end >= options.pair_gap
+        and apply_all([pair.first, pair.second], tokens) returns _
+        and parse(apply_all([pair.first, pair.second], tokens)) returns answer
+        and is_inside(answer, apply_all([pair.first, pair.second], tokens).size)
+        and judge(first, second, answer.diagnostics, options.pair_slack) returns _
+        and judge(first, second, answer.diagnostics, options.pair_slack) == hidden
+        and if hidden is some(verdict) {
+          is_borne_out(verdict, first, second, answer.diagnostics)
+        } else {
+          true
         }
     }
   }
 }
 
 // Whether a verdict fits what the parser says of each mistake alone and of both together, whatever
-// the rule for judging may be. Each position is one in the original.
-spec fn is_borne_out(
+// the rule for judging may be.
+pub spec fn is_borne_out(
   hidden: Hidden,
-  first_complaint: Diagnostic,
-  second_complaint: Diagnostic,
-  first: [Diagnostic],
-  second: [Diagnostic],
-  together: [Diagnostic],
+  first: Half,
+  second: Half,
+  diagnostics: [Diagnostic],
 ) -> Bool {
+  opaque
+
+  together = diagnostics.map(each => {
+    Diagnostic { ..each, at: position_without_pair(first.site, second.site, each.at) }
+  })
+
   // If a mistake adds nothing to what the other draws, they weren't both seen.
-  (hidden != :neither
-      or ((any each in together { is_beyond(each, first, together) })
-        and any each in together { is_beyond(each, second, together) }))
+  (hidden != :neither or (adds_to(first, together) and adds_to(second, together)))
     // If its complaint is still there, and isn't down to the other, it wasn't hidden.
-    and (hidden is :neither | :second or not is_beyond(first_complaint, second, together))
-    and (hidden is :neither | :first or not is_beyond(second_complaint, first, together))
+    and (hidden is :neither | :second or not is_beyond(first.complaint, second, together))
+    and (hidden is :neither | :first or not is_beyond(second.complaint, first, together))
     // If either's complaint is still there, they weren't both hidden.
-    and (hidden != :both or not (together.has(first_complaint) or together.has(second_complaint)))
+    and (hidden != :both or not (together.has(first.complaint) or together.has(second.complaint)))
+}
+
+// The rule for judging never gives a verdict that isn't borne out.
+pub proof fn verdicts_are_borne_out(
+  first: Half,
+  second: Half,
+  diagnostics: [Diagnostic],
+  slack: Size,
+) {
+  claim if first.diagnostics.has(first.complaint)
+      and second.diagnostics.has(second.complaint)
+      and judge(first, second, diagnostics, slack) returns verdict
+      and verdict is some(hidden) {
+    is_borne_out(hidden, first, second, diagnostics)
+  }
+}
+
+// Whether a pair draws anything that this one of its mistakes doesn't draw alone.
+spec fn adds_to(half: Half, together: [Diagnostic]) -> Bool {
+  together.size > half.diagnostics.size or any each in together { is_beyond(each, half, together) }
 }
 
 // Whether a pair draws this diagnostic more often than one of its mistakes does alone.
-spec fn is_beyond(diagnostic: Diagnostic, alone: [Diagnostic], together: [Diagnostic]) -> Bool {
-  together.count(each => each == diagnostic) > alone.count(each => each == diagnostic)
+spec fn is_beyond(found: Diagnostic, half: Half, together: [Diagnostic]) -> Bool {
+  together.count(each => each == found) > half.diagnostics.count(each => each == found)
 }
 
 // The same for each pair.

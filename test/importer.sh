@@ -1,7 +1,8 @@
 #!/bin/sh
 # Adds the package to a new project, as a user would. That project has to prove its own claim, though
 # its parser counts its calls, which a `proved require` in the package could make impossible. It
-# then grades a sample of a long input, which has to take just one parse for each thing reported.
+# then grades a sample of a long input, which has to take just one parse for each thing reported,
+# and one more for each half of a pair that draws false errors alone.
 set -eu
 package=$PWD
 scratch=$(mktemp -d)
@@ -30,7 +31,8 @@ fn parse(tokens: [Token]) -> Parse {
   output
 }
 
-// Returns how many mistakes and pairs were reported, and how many parses that took.
+// Returns how many mistakes and pairs were reported, and how many parses that took, apart from
+// those that find a pair's false errors.
 fn counts(inputs: [List<Token>]) -> (Int, Int, Int) {
   claim if succeeds { result.0 >= 0 }
 
@@ -41,7 +43,10 @@ fn counts(inputs: [List<Token>]) -> (Int, Int, Int) {
   })
 
   singles = report.trials.size + report.accepted.size
-  (singles, report.pairs.size + report.accepted_pairs.size, parses)
+  pairs = report.pairs.map(trial => trial.pair) + report.accepted_pairs
+  noisy = report.trials.filter(trial => trial.recovery.false_errors > 0).map(trial => trial.mistake)
+  repeats = pairs.count(pair => noisy.has(pair.first)) + pairs.count(pair => noisy.has(pair.second))
+  (singles, pairs.size, parses - repeats)
 }
 
 fn main() {

@@ -129,9 +129,39 @@ fn model_mistakes(tokens: [Letter]) -> List<Mistake<Letter>> {
   all.filter(each => planted(tokens, [each]).get(each.at())?.token != tokens.get(each.at()))
 }
 
-fn answers(trial: Trial<Letter>, at: Int, size: Int, slack: Int) -> Bool {
-  tokens_between(trial.mistake, at, size) <= slack
-    or (at - trial.recovery.complaint.at).abs() <= slack
+// Where in the original the parser complains, with these mistakes planted.
+fn complaints(
+  tokens: [Letter],
+  mistakes: [Mistake<Letter>],
+  parse: fn([Letter]) -> Parse,
+) -> List<Int> {
+  places = planted(tokens, mistakes)
+  parsed = parse(places.map(place => place.token))
+  parsed.diagnostics.map(each => next_origin(places, each.at, tokens.size))
+}
+
+// Crosses out one position for each that the other mistake draws alone, and keeps those that are
+// near this one. Its own complaint is kept too, if the pair draws more than the other does.
+fn answers(
+  trial: Trial<Letter>,
+  together: [Int],
+  other_alone: [Int],
+  size: Int,
+  slack: Int,
+) -> List<Int> {
+  var left = copy together
+  for at in other_alone {
+    if left.find(at) is some(index) { _ = left.remove(index) }
+  }
+
+  if together.size > other_alone.size {
+    left.append(together.filter(at => at == trial.recovery.complaint.at))
+  }
+
+  left.filter(at => {
+    tokens_between(trial.mistake, at, size) <= slack
+      or (at - trial.recovery.complaint.at).abs() <= slack
+  })
 }
 
 fn model_hidden(
@@ -142,28 +172,28 @@ fn model_hidden(
   parse: fn([Letter]) -> Parse,
 ) -> Hidden? {
   size = tokens.size
-  places = planted(tokens, [first.mistake, second.mistake])
-  parsed = parse(places.map(place => place.token))
-  positions = parsed.diagnostics.map(each => next_origin(places, each.at, size))
+  positions = complaints(tokens, [first.mistake, second.mistake], parse)
   if positions.is_empty() { return none }
 
+  var for_first =
+    answers(first, positions, complaints(tokens, [second.mistake], parse), size, slack)
+  var for_second =
+    answers(second, positions, complaints(tokens, [first.mistake], parse), size, slack)
   for i, one in positions {
     for j, other in positions {
-      if i != j and answers(first, one, size, slack) and answers(second, other, size, slack) {
-        return :neither
-      }
+      if i != j and for_first.has(one) and for_second.has(other) { return :neither }
     }
   }
 
-  for at in positions {
-    is_nearer_first =
-      tokens_between(first.mistake, at, size) <= tokens_between(second.mistake, at, size)
-    suits_second = answers(second, at, size, slack)
-    if answers(first, at, size, slack) and (is_nearer_first or not suits_second) { return :second }
-    if suits_second { return :first }
+  if for_first.is_empty() and for_second.is_empty() {
+    for_first = positions.filter(at => at == first.recovery.complaint.at)
+    for_second = positions.filter(at => at == second.recovery.complaint.at)
   }
 
-  :both
+  at = for_first.first() else return if for_second.is_empty() { :both } else { :first }
+  is_nearer_first =
+    tokens_between(first.mistake, at, size) <= tokens_between(second.mistake, at, size)
+  if is_nearer_first or for_second.is_empty() { :second } else { :first }
 }
 
 test "single mistakes are graded as the model grades them" (one: Word, other: Word, seed: u8) {
