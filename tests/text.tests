@@ -1,4 +1,4 @@
-import recovery { Diagnostic, Options, Parse, grade }
+import recovery { Accepted, Diagnostic, Options, Parse, Report, grade }
 import ./toys { inputs, quitting }
 
 test "a report has its ranking, its worst cases, its pairs and its accepted edits" {
@@ -44,4 +44,22 @@ test "a parser that accepts everything gets no score, and a line break is spelle
     `input 0  insert \n at 1            \n » \n`,
     "input 0  truncate everything at 0  »",
   ]
+}
+
+// How a report names a token, which the parser lets us delete.
+fn name_of(token: Str) -> Text {
+  report = Report<Text> {
+    inputs: [[Text(token)]],
+    accepted: [Accepted { input: 0, mistake: :delete(0) }],
+  }
+
+  row = report.to_text().lines().last() else panic("a report has lines")
+  row.trim_prefix("input 0  delete ").trim_suffix(" at 0  »")
+}
+
+test "a token that can't be seen is spelled out, and not as another token is" {
+  expect name_of(" ") == `\s` and name_of("  ") == `\s\s` and name_of("") == `\empty`
+  expect name_of("\u{c}") == `\u{c}` and name_of("\u{a0}") == `\u{a0}`
+  expect name_of("\n") == `\n` and name_of(`\n`) == `\\n`
+  expect name_of("end if") == "end if" and name_of("é→") == "é→"
 }
