@@ -1,4 +1,5 @@
 import recovery { Accepted, Diagnostic, Options, Parse, Report, grade }
+import unicode
 import ./toys { inputs, quitting }
 
 test "a report has its ranking, its worst cases, its pairs and its accepted edits" {
@@ -62,4 +63,43 @@ test "a token that can't be seen is spelled out, and not as another token is" {
   expect name_of("\u{c}") == `\u{c}` and name_of("\u{a0}") == `\u{a0}`
   expect name_of("\n") == `\n` and name_of(`\n`) == `\\n`
   expect name_of("end if") == "end if" and name_of("é→") == "é→"
+}
+
+// Whether a reader can see that the name is there, where it ends and each character in it.
+fn is_legible(name: Str) -> Bool {
+  not name.is_empty()
+    and name == name.trim()
+    and name.char_list().all(c => unicode.is_printable(c) and not unicode.is_default_ignorable(c))
+}
+
+test "any token has a name that can be read" (token: Text) { expect is_legible(name_of(token)) }
+
+test "no two tokens have the same name" {
+  pieces = [
+    "",
+    " ",
+    "\n",
+    "\r",
+    "\t",
+    "\u{0}",
+    "\u{1b}",
+    "\u{a0}",
+    "\u{200e}",
+    "\u{fffd}",
+    `\`,
+    "n",
+    "s",
+    "empty",
+    `u{0}`,
+  ]
+
+  var tokens = Set<Text>()
+  for first in pieces {
+    for second in pieces {
+      for third in pieces { tokens.add("{first}{second}{third}") }
+    }
+  }
+
+  names = tokens.map(token => name_of(token))
+  expect Set.of(names).size == tokens.size and names.all(name => is_legible(name))
 }
