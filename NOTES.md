@@ -42,3 +42,5 @@
   usually dominate it.
 - A kind with no trials isn't ranked. Kinds that tie keep the order of their first trials.
 - A ranking by token files a swap under its first token, and a truncation under the last one left.
+- A report's text escapes what can't be seen in a token, as in `\n`, `\u{1b}` and `\empty`, and doubles
+  a backslash. Spaces are `\s` if the token begins or ends with one.

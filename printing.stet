@@ -1,5 +1,5 @@
 // Lays a report out for a person to read.
-import unicode { Align, format_table }
+import unicode { Align, format_table, is_default_ignorable, is_printable }
 import ./mistakes { Mistake }
 import ./pairing { Hidden }
 import ./ranking { Standing, Summary, token_involved }
@@ -133,7 +133,23 @@ fn excerpt<Token: Owned + Copy + Shown>(mistake: Mistake<Token>, tokens: [Token]
   "{before}»{after}"
 }
 
-// Line breaks and tabs are tokens in many languages, and a table would show them all alike.
+// Line breaks, spaces and empty marks are tokens in many languages, and a table would show them all
+// alike. A space inside a token can be seen as it is.
 fn spelling<Token: Shown>(token: Token) -> Text {
-  "{token}".replace("\n", `\n`).replace("\r", `\r`).replace("\t", `\t`)
+  text = "{token}"
+  if text.is_empty() { return `\empty` }
+
+  spelled = text.char_list().map(character => escaped(character)).join("")
+  if text.starts_with(" ") or text.ends_with(" ") { spelled.replace(" ", `\s`) } else { spelled }
+}
+
+fn escaped(character: Char) -> Text {
+  match character {
+    '\\' => `\\`
+    '\n' => `\n`
+    '\r' => `\r`
+    '\t' => `\t`
+    _ if is_printable(character) and not is_default_ignorable(character) => "{character}"
+    else => "\\u\{{Int(character).hex(1)}}"
+  }
 }
