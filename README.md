@@ -126,7 +126,8 @@ parser that edits nothing and uses no ports. rules.stet and proved.stet have the
   have a copy. Any other is lost, unless it's beside an inserted token and took that in.
 - A score is 1000 exactly if the distance is 0 with no false errors and no lost nodes. With the same
   nodes at stake, a recovery that's no worse in any way never scores lower.
-- `inspect` measures a mistake as `grade` does, and lists as many nodes as it counts lost.
+- `inspect` measures a mistake as `grade` does, and lists just the nodes that it counts lost. It
+  refuses nothing needlessly either.
 
 **Proved of a ranking**
 - `report.ranking()` has one line for each kind that has trials, lowest score first. A line has the

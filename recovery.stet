@@ -235,6 +235,13 @@ pub fn inspect<Token: Owned + Copy, E>(
       and result.lost.size == (result.recovery?.lost_nodes else 0)
   }
 
+  claim if succeeds and result.recovery is not none {
+    result.lost
+      == lost_nodes(parse(tokens).nodes, site_of(mistake, tokens.size), result.parsed.nodes)
+  }
+
+  claim if always_answers(parse) and is_valid(tokens, parse) { succeeds }
+
   subject = subject_of(0, tokens, parse)
   site = site_of(mistake, tokens.size)
   parsed = subject.parse_broken([mistake], parse)
