@@ -107,6 +107,7 @@ parser that edits nothing and uses no ports. rules.stet and proved.stet have the
   what the parser returns for just that edit. Each accepted edit changes its input and draws none.
 - Unless you ask for a sample, every mistake that changes the token at its own position is reported,
   with your insertions or else the tokens of all the inputs.
+- With no limit on pairs, every two trials of an input that are far enough apart are paired.
 - A pair's mistakes each draw a complaint alone, and have at least `pair_gap` tokens between them.
   It's listed as accepted exactly if they draw none together. Otherwise its verdict is that of the
   rule above for what's hidden, and one complaint never counts for both.
@@ -137,8 +138,7 @@ parser that edits nothing and uses no ports. rules.stet and proved.stet have the
 - `report.summary()` has the count and the mean score of all the trials.
 
 **Only tested**
-- That a report has nothing twice, the order of its lists, and that it has every distant pair when
-  there's no limit. The function that chooses pairs is proved to leave none out.
+- That a report has nothing twice, that it inserts no tokens but yours, and the order of its lists.
 - A sample's size, its fairness and the seed's effect. The function that draws one is proved to give
   no repeats, and to stop short only when there's no more to draw.
 - The options' defaults, the score's exact formula, the other averages, and the order of ties in a

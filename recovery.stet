@@ -12,6 +12,7 @@ import ./reports { record_mistake }
 import ./rules { adds_singles, always_answers, covers, is_reported }
 import ./rules { has_true_pairs, has_true_singles, is_half, is_subject, is_valid, leads_to }
 import ./rules { pair_leads_to, verdicts_are_borne_out }
+import ./rules { are_distant, covers_pairs, is_pair_reported }
 import ./scoring { lost_nodes, measure }
 import ./subjects { Subject, subject_of }
 
@@ -81,6 +82,10 @@ pub fn grade<Token: Owned + Copy + Key, E>(
     covers(result, inputs.size, tokens_to_insert(inputs, insertions))
   }
 
+  claim if succeeds and options.pairs_per_input is none {
+    covers_pairs(result, inputs.size, options.pair_gap)
+  }
+
   claim if always_answers(parse) and (every tokens in inputs { is_valid(tokens, parse) }) {
     succeeds
   }
@@ -100,11 +105,15 @@ pub fn grade<Token: Owned + Copy + Key, E>(
     // The report is true so far, and has all the mistakes of the inputs that are done.
     invariant has_true_singles(report, parse) and has_true_pairs(report, options, parse)
     invariant if options.mistakes_per_kind is none { covers(report, done, alphabet) }
+    invariant every trial in report.trials { trial.input < done }
+    invariant if options.pairs_per_input is none { covers_pairs(report, done, options.pair_gap) }
 
     var rng = random.stream(options.seed, subject.input)
     earlier_trials = report.trials.size
     chosen = choose_mistakes(subject.tokens, alphabet, options.mistakes_per_kind, edit rng)
     grade_singles(edit report, subject, chosen, parse)
+    prove if options.pairs_per_input is none { covers_pairs(report, done, options.pair_gap) }
+    prove every at, trial in report.trials { (at >= earlier_trials) == (trial.input == done) }
     grade_pairs(edit report, subject, earlier_trials, options, edit rng, parse)
   }
 
@@ -164,10 +173,32 @@ fn grade_pairs<Token: Owned + Copy + Equal, E>(
   claim if succeeds and is_ready { has_true_pairs(report, options, parse) }
   claim if always_answers(parse) { succeeds }
 
+  // Earlier pairs stay, and without a limit every distant one is added.
+  claim before.pairs.is_prefix_of(report.pairs)
+    and before.accepted_pairs.is_prefix_of(report.accepted_pairs)
+  claim if succeeds and options.pairs_per_input is none {
+    every i in first_trial..before.trials.size {
+      every j in first_trial..before.trials.size {
+        if are_distant(before.trials[i].mistake, before.trials[j].mistake, options.pair_gap) {
+          is_pair_reported(
+            report,
+            subject.input,
+            before.trials[i].mistake,
+            before.trials[j].mistake,
+          )
+        }
+      }
+    }
+  }
+
   trials = report.trials[first_trial..]
   sites = trials.map(trial => site_of(trial.mistake, subject.tokens.size))
-  for (i, j) in choose_pairs(sites, options.pair_gap, options.pairs_per_input, edit rng) {
+  chosen = choose_pairs(sites, options.pair_gap, options.pairs_per_input, edit rng)
+  for done, (i, j) in chosen {
     invariant if is_ready { has_true_pairs(report, options, parse) }
+    invariant every (one, other) in chosen[..done] {
+      is_pair_reported(report, subject.input, trials[one].mistake, trials[other].mistake)
+    }
 
     pair = Pair { input: subject.input, first: trials[i].mistake, second: trials[j].mistake }
     parsed = subject.parse_broken([pair.first, pair.second], parse)
@@ -182,6 +213,23 @@ fn grade_pairs<Token: Owned + Copy + Equal, E>(
     match verdict {
       some(hidden) => report.pairs.push(PairTrial { pair, hidden })
       none => report.accepted_pairs.push(pair)
+    }
+  }
+
+  prove every i in 0..trials.size {
+    every j in 0..trials.size {
+      if are_distant(trials[i].mistake, trials[j].mistake, options.pair_gap) {
+        sites[j].start - sites[i].end >= options.pair_gap
+      }
+    }
+  }
+
+  prove every i in 0..trials.size {
+    every j in 0..trials.size {
+      if options.pairs_per_input is none
+          and are_distant(trials[i].mistake, trials[j].mistake, options.pair_gap) {
+        is_pair_reported(report, subject.input, trials[i].mistake, trials[j].mistake)
+      }
     }
   }
 }

@@ -216,6 +216,52 @@ pub spec fn covers<Token: Owned + Equal>(
   }
 }
 
+pub spec fn is_pair_reported<Token: Owned + Equal>(
+  report: Report<Token>,
+  input: Int,
+  first: Mistake<Token>,
+  second: Mistake<Token>,
+) -> Bool {
+  (any trial in report.pairs {
+    trial.pair.input == input and trial.pair.first == first and trial.pair.second == second
+  })
+    or any pair in report.accepted_pairs {
+      pair.input == input and pair.first == first and pair.second == second
+    }
+}
+
+// Whether the second mistake begins at least `gap` tokens after the first ends. Nothing comes after
+// a truncation.
+pub spec fn are_distant<Token: Owned>(
+  first: Mistake<Token>,
+  second: Mistake<Token>,
+  gap: Int,
+) -> Bool {
+  match first {
+    :insert(at, _) => second.at() - at >= gap
+    :delete(at) => second.at() - (at + 1) >= gap
+    :swap(at) => second.at() - (at + 2) >= gap
+    :truncate(_) => false
+  }
+}
+
+// Whether the report has every distant pair of its trials in its first `count` inputs.
+pub spec fn covers_pairs<Token: Owned + Equal>(
+  report: Report<Token>,
+  count: Int,
+  gap: Int,
+) -> Bool {
+  every one in report.trials {
+    every other in report.trials {
+      if one.input == other.input
+          and one.input < count
+          and are_distant(one.mistake, other.mistake, gap) {
+        is_pair_reported(report, one.input, one.mistake, other.mistake)
+      }
+    }
+  }
+}
+
 // Whether the parser answers any tokens at all, without failing or giving a position outside them.
 pub spec fn always_answers<Token: Owned, E>(parse: fn([Token]) -> Parse fails E) -> Bool {
   every tokens: List<Token> {
