@@ -9,10 +9,9 @@ import ./parses
 import ./planting { choose_mistakes, is_worth_planting, tokens_to_insert }
 import ./ranking
 import ./reports { record_mistake }
-import ./rules { adds_singles, always_answers, covers, is_reported }
-import ./rules { has_true_pairs, has_true_singles, is_half, is_subject, is_valid, leads_to }
-import ./rules { pair_leads_to, verdicts_are_borne_out }
-import ./rules { are_distant, covers_pairs, is_pair_reported }
+import ./rules { adds_singles, always_answers, are_distant, covers, covers_pairs }
+import ./rules { has_true_pairs, has_true_singles, is_half, is_pair_reported, is_reported }
+import ./rules { is_subject, is_valid, leads_to, pair_leads_to, verdicts_are_borne_out }
 import ./scoring { lost_nodes, measure }
 import ./subjects { Subject, subject_of }
 
@@ -105,6 +104,8 @@ pub fn grade<Token: Owned + Copy + Key, E>(
     // The report is true so far, and has all the mistakes of the inputs that are done.
     invariant has_true_singles(report, parse) and has_true_pairs(report, options, parse)
     invariant if options.mistakes_per_kind is none { covers(report, done, alphabet) }
+
+    // It has all their pairs too, and no trials of any other input.
     invariant every trial in report.trials { trial.input < done }
     invariant if options.pairs_per_input is none { covers_pairs(report, done, options.pair_gap) }
 
@@ -112,7 +113,6 @@ pub fn grade<Token: Owned + Copy + Key, E>(
     earlier_trials = report.trials.size
     chosen = choose_mistakes(subject.tokens, alphabet, options.mistakes_per_kind, edit rng)
     grade_singles(edit report, subject, chosen, parse)
-    prove if options.pairs_per_input is none { covers_pairs(report, done, options.pair_gap) }
     prove every at, trial in report.trials { (at >= earlier_trials) == (trial.input == done) }
     grade_pairs(edit report, subject, earlier_trials, options, edit rng, parse)
   }
@@ -204,18 +204,22 @@ fn grade_pairs<Token: Owned + Copy + Equal, E>(
     parsed = subject.parse_broken([pair.first, pair.second], parse)
     first = half_of(subject, trials[i], parse)
     second = half_of(subject, trials[j], parse)
+    verdict = judge(first, second, parsed.diagnostics, options.pair_slack)
+
+    // These are the two halves that the pair's verdict is true of.
     proof verdicts_are_borne_out(first, second, parsed.diagnostics, options.pair_slack)
     prove if is_ready { is_half(first, pair.first, subject.tokens, parse) }
     prove if is_ready { is_half(second, pair.second, subject.tokens, parse) }
     prove second.site.start - first.site.end >= options.pair_gap
-    verdict = judge(first, second, parsed.diagnostics, options.pair_slack)
     prove if is_ready { pair_leads_to(pair, verdict, subject.tokens, options, parse) }
+
     match verdict {
       some(hidden) => report.pairs.push(PairTrial { pair, hidden })
       none => report.accepted_pairs.push(pair)
     }
   }
 
+  // Distant mistakes have distant sites, so they were chosen.
   prove every i in 0..trials.size {
     every j in 0..trials.size {
       if are_distant(trials[i].mistake, trials[j].mistake, options.pair_gap) {
@@ -253,8 +257,9 @@ fn half_of<Token: Owned + Copy + Equal, E>(
   complaint = trial.recovery.complaint
   if trial.recovery.false_errors == 0 { return Half { site, complaint, diagnostics: [complaint] } }
 
-  diagnostics = subject.parse_broken([trial.mistake], parse).diagnostics
-    .map(each => { Diagnostic { ..each, at: site.original_position(each.at) } })
+  parsed = subject.parse_broken([trial.mistake], parse)
+  diagnostics =
+    parsed.diagnostics.map(each => { Diagnostic { ..each, at: site.original_position(each.at) } })
 
   Half { site, complaint, diagnostics }
 }
