@@ -5,9 +5,15 @@
   other as a false error, even one that comes before it. Taking the first would make a grade depend
   on the order in which a parser lists them.
 - **How far is "distant", and what is "hidden"?** The spec gives no numbers, so both are options.
-  README.md has the defaults.
+  README.md has the defaults. We call a mistake hidden if it adds no diagnostic to those that the
+  other draws alone, so a parser that repeats one message at every token after an error hides the
+  next. Going by position alone would call that seen.
 - **What is "handled worst"?** We give equal weight to the three measures that the spec names.
+  Kinds are compared by their rounded scores, so two that differ by less than 1 in 1000 can tie.
 - **Does an insertion overlap the node beside it?** We say no. It has to be strictly inside.
+- **Where is a mistake in a run of equal tokens?** We measure from the run's end. So if an extra `(`
+  follows `((((`, a parser that blames the first is 4 tokens off, though the text is the same.
+  Counting the whole run as the mistake would make that 0, and would put fewer nodes at stake.
 
 ## Rules that must always hold
 1. An edit that my parser accepts without complaint is listed separately, and never scored.
@@ -42,5 +48,5 @@
   usually dominate it.
 - A kind with no trials isn't ranked. Kinds that tie keep the order of their first trials.
 - A ranking by token files a swap under its first token, and a truncation under the last one left.
-- A report's text escapes what can't be seen in a token, as in `\n`, `\u{1b}` and `\empty`, and doubles
-  a backslash. Spaces are `\s` if the token begins or ends with one.
+- A report's text escapes what can't be seen in a token, as in `\n`, `\u{1b}` and `\empty`, and
+  doubles a backslash. Spaces are `\s` if the token begins or ends with one.
