@@ -1,19 +1,11 @@
 # Notes
 
 ## Open questions about the spec
-- **Which diagnostic is "the complaint"?** We take the one nearest to the mistake, and count every
-  other as a false error, even one that comes before it. Taking the first would make a grade depend
-  on the order in which a parser lists them.
-- **How far is "distant", and what is "hidden"?** The spec gives no numbers, so both are options.
-  README.md has the defaults. We call a mistake hidden if it adds no diagnostic to those that the
-  other draws alone, so a parser that repeats one message at every token after an error hides the
-  next. Going by position alone would call that seen.
-- **What is "handled worst"?** We give equal weight to the three measures that the spec names.
-  Kinds are compared by their rounded scores, so two that differ by less than 1 in 1000 can tie.
-- **Does an insertion overlap the node beside it?** We say no. It has to be strictly inside.
-- **Where is a mistake in a run of equal tokens?** We measure from the run's end. So if an extra `(`
-  follows `((((`, a parser that blames the first is 4 tokens off, though the text is the same.
-  Counting the whole run as the mistake would make that 0, and would put fewer nodes at stake.
+- **Which are the "first three" diagnostics and lost nodes of an example?** We take the earliest in
+  the input, so that an example doesn't depend on the order in which a parser lists them. Those that
+  begin at the same position stay in the parser's order.
+- **May a baseline be edited by hand?** We say no. A lost digit or token can leave a line that still
+  reads, so a baseline ends with a checksum, and any edit or merge means saving it again.
 
 ## Rules that must always hold
 1. An edit that my parser accepts without complaint is listed separately, and never scored.
@@ -24,8 +16,21 @@
    One complaint never counts for both, and nor are both called seen if one adds no diagnostic.
 6. The ranking begins with the worst kind, and a better recovery never gets a lower score.
 7. An input that isn't valid, or a position that's outside the input, is refused and not graded.
+8. A parser checked against its own baseline, saved and read back, passes with everything the same.
+9. A mistake that's handled worse on any measure, or is newly hidden, is listed and fails the check,
+   however much else improved.
+10. Every mistake and pair of the baseline is in the result exactly once, and nothing else is.
 
 ## Other rules
+- The complaint is the diagnostic nearest to the mistake. Every other is a false error, even one
+  that comes before it.
+- How far is "distant", and how near a pair's complaint has to be, are options.
+- A mistake is hidden if it adds no diagnostic to those that the other draws alone. So a parser that
+  repeats one message at every token after an error hides the next.
+- The three measures have equal weight. Kinds are compared by their rounded scores, so two that
+  differ by less than 1 in 1000 can tie.
+- An insertion doesn't overlap the node beside it. It has to be strictly inside.
+- A mistake in a run of equal tokens is measured from the run's end.
 - In a run of equal tokens, a deletion or an insertion of that token is only planted at the run's
   end, since a parser gets the same text wherever it's done. Equal neighbors aren't swapped.
 - Deleting the last token and truncating just before it give the same text, and count once in each
@@ -50,3 +55,10 @@
 - A ranking by token files a swap under its first token, and a truncation under the last one left.
 - A report's text escapes what can't be seen in a token, as in `\n`, `\u{1b}` and `\empty`, and
   doubles a backslash. Spaces are `\s` if the token begins or ends with one.
+- A baseline's order is its report's: trials, accepted edits, pairs and then accepted pairs.
+- A baseline still reads if its line ends became CR LF, or the blank space at its end changed.
+- A baseline is refused if a pair's mistakes aren't both among its trials, in order and apart.
+- A check plants an unpaired pair too, and refuses a stray position there, but gives it no verdict.
+- A fall in score is the difference of the two rounded scores, and a rise is a negative fall.
+- A kind has no scores in a check if it has no mistake that both versions complain of.
+- A check's text leaves out a list that's empty. With no examples, each list has just its count.
