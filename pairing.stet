@@ -7,6 +7,8 @@ import ./sampling { draw }
 // The fewest tokens between two mistakes. With none between them, they would be a single mistake.
 pub type Gap = Size where it >= 1
 
+pub const default_slack = 2
+
 // Returns pairs of indexes into sites, whose second begins at least `gap` tokens after their first
 // ends. If there are more than the limit, it returns a sample of that size.
 pub fn choose_pairs(sites: [Site], gap: Gap, limit: Size?, edit rng: Rng) -> List<(Size, Size)> {

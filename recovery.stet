@@ -4,7 +4,7 @@ pub module
 
 import random { Rng }
 import ./mistakes { site_of }
-import ./pairing { Half, choose_pairs, judge }
+import ./pairing { Half, choose_pairs, default_slack, judge }
 import ./parses
 import ./planting { choose_mistakes, is_worth_planting, tokens_to_insert }
 import ./ranking
@@ -52,7 +52,7 @@ pub data Options {
   pair_gap: Gap = 8,
   // How many tokens a complaint may be from a mistake in a pair, or from where that mistake's
   // complaint landed alone, and still count for it.
-  pair_slack: Size = 2,
+  pair_slack: Size = default_slack,
   seed: Int = 0,
 }
 
@@ -72,6 +72,7 @@ pub fn grade<Token: Owned + Copy + Key, E>(
     identical(result.inputs, inputs) and every tokens in inputs { is_valid(tokens, parse) }
   }
 
+  claim if succeeds { result.pair_slack == options.pair_slack }
   claim if succeeds {
     has_true_singles(result, parse) and has_true_pairs(result, options, parse)
   }
@@ -99,7 +100,7 @@ pub fn grade<Token: Owned + Copy + Key, E>(
   }
 
   alphabet = tokens_to_insert(inputs, insertions)
-  var report = Report<Token> { inputs }
+  var report = Report<Token> { inputs, pair_slack: options.pair_slack }
   for done, subject in checked {
     // The report is true so far, and has all the mistakes of the inputs that are done.
     invariant has_true_singles(report, parse) and has_true_pairs(report, options, parse)

@@ -1,6 +1,6 @@
 // The results of grading a parser.
 import ./mistakes { Mistake, site_of }
-import ./pairing { Hidden }
+import ./pairing { Hidden, default_slack }
 import ./parses { Parse }
 import ./printing { report_text }
 import ./ranking { Standing, Summary, rank, summarize, token_involved }
@@ -25,6 +25,7 @@ pub data Report<Token: Owned> {
   accepted: List<Accepted<Token>> = [],
   pairs: List<PairTrial<Token>> = [],
   accepted_pairs: List<Pair<Token>> = [],  // These drew no complaint together.
+  pair_slack: Size = default_slack,        // What the pairs were judged with.
 }
 
 // Sums up all the trials. Returns none if there are none, as when the parser accepts everything.

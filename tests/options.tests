@@ -101,6 +101,11 @@ test "by default, a complaint counts for one of a pair if it's up to 2 tokens aw
   expect report.pairs.first_where(trial => trial.pair.second.at() == 8)?.hidden == hidden
 }
 
+test "a report keeps the slack that its pairs were judged with" {
+  pair_slack = each(0, 2, 7)
+  expect grade(inputs([long_input]), Options { pair_slack }, skipping).pair_slack == pair_slack
+}
+
 test "the largest options overflow nothing" {
   most: Size = 1 << 56
   options = Options { mistakes_per_kind: most, pairs_per_input: most, pair_slack: most }
