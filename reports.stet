@@ -1,4 +1,6 @@
 // The results of grading a parser.
+import json { Json }
+import ./baselines { baseline_text }
 import ./mistakes { Mistake, site_of }
 import ./pairing { Hidden, default_slack }
 import ./parses { Parse }
@@ -88,6 +90,9 @@ fn Report.token_of<Token: Owned + Copy>(self, trial: Trial<Token>) -> Token? {
 pub fn Report.to_text<Token: Owned + Copy + Key + Shown>(self, examples: Size = 5) -> Text {
   report_text(self, examples)
 }
+
+// Writes the whole report, with its inputs, as text to commit and to check later parsers against.
+pub fn Report.to_baseline<Token: Owned + Copy + Json>(self) -> Text { baseline_text(self) }
 
 // Adds what the parser made of one mistake to the report.
 pub fn record_mistake<Token: Owned + Copy>(
