@@ -1,9 +1,9 @@
-// Writes a report as text that can be committed.
+// Writes a report as text that can be committed, and reads it back.
 //
-// The first line names the format, and the last has a checksum. Each one between is a Line, as
-// JSON.
+// The first line names the format, and the last has a checksum. The others are Lines, in JSON.
 import crc { crc64 }
 import json { Json }
+import ./mistakes { Mistake, site_of }
 import ./reports { Accepted, Pair, PairTrial, Report, Trial }
 
 const first_line = "parser recovery baseline 1"
@@ -32,3 +32,87 @@ pub fn baseline_text<Token: Owned + Copy + Json>(report: Report<Token>) -> Text 
 
 // A count of lines wouldn't do, since a line that has lost a digit or a token still reads.
 fn last_line(body: Str) -> Text { "end {crc64(0, body).hex(16)}" }
+
+// Why a text was refused. Lines count from 1.
+pub type BadBaseline =
+  | not_a_baseline
+  | cut_short
+  | altered
+  | unreadable(line: Size, reason: Text)
+  | misfit(line: Size)
+  | bad_pair(line: Size)
+
+BadBaseline is Shown {
+  fn text(self) -> Text {
+    match self {
+      :not_a_baseline => "this isn't a baseline, since it doesn't begin with \"{first_line}\""
+      :cut_short => "the baseline doesn't end with its checksum, so it may have been cut short"
+      :altered => "the baseline doesn't match its checksum, so part of it was lost or changed"
+      :unreadable(line, reason) => "line {line} of the baseline can't be read: {reason}"
+      :misfit(line) => "line {line} of the baseline has a mistake that doesn't fit its input"
+      :bad_pair(line) =>
+        "line {line} of the baseline isn't a pair of two of its trials, in order and apart"
+    }
+  }
+}
+
+pub fn report_from<Token: Owned + Copy + Key + Json>(text: Str) -> Report<Token> fails BadBaseline {
+  lines = text.trim_end().lines()
+  if lines.first() != first_line { fail :not_a_baseline }
+
+  last = lines.size - 1
+  if not lines[last].starts_with("end ") { fail :cut_short }
+
+  var report = Report<Token> { inputs: [] }, tried = Set<(Size, Mistake<Token>)>()
+  for at in 1..last {
+    number = at + 1
+    line = json.decode<Line<Token>>(lines[at]) catch error { fail :unreadable(number, "{error}") }
+    match take line {
+      :pair_slack(slack) => report.pair_slack = slack
+      :input(tokens) => report.inputs.push(tokens)
+      :trial(trial) => {
+        if not fits(trial.input, trial.mistake, report.inputs) { fail :misfit(number) }
+        tried.add((trial.input, trial.mistake))
+        report.trials.push(trial)
+      }
+      :accepted(accepted) => {
+        if not fits(accepted.input, accepted.mistake, report.inputs) { fail :misfit(number) }
+        report.accepted.push(accepted)
+      }
+      :pair(trial) => {
+        vet_pair(trial.pair, report.inputs, tried, number)
+        report.pairs.push(trial)
+      }
+      :accepted_pair(pair) => {
+        vet_pair(pair, report.inputs, tried, number)
+        report.accepted_pairs.push(pair)
+      }
+    }
+  }
+
+  // This comes last, so that a fault which has a line is reported there.
+  if lines[last] != last_line(lines[..last].join("\n")) { fail :altered }
+  report
+}
+
+fn fits<Token: Owned>(input: Size, mistake: Mistake<Token>, inputs: [List<Token>]) -> Bool {
+  input < inputs.size and mistake.fits(inputs[input].size)
+}
+
+fn vet_pair<Token: Owned + Copy + Key>(
+  pair: Pair<Token>,
+  inputs: [List<Token>],
+  tried: Set<(Size, Mistake<Token>)>,
+  line: Size,
+) fails BadBaseline {
+  if not (fits(pair.input, pair.first, inputs) and fits(pair.input, pair.second, inputs)) {
+    fail :misfit(line)
+  }
+
+  is_apart = site_of(pair.first, inputs[pair.input].size).end < pair.second.at()
+  if not (is_apart
+      and tried.has((pair.input, pair.first))
+      and tried.has((pair.input, pair.second))) {
+    fail :bad_pair(line)
+  }
+}

@@ -2,7 +2,9 @@
 
 pub module
 
+import json { Json }
 import random { Rng }
+import ./baselines
 import ./mistakes { site_of }
 import ./pairing { Half, choose_pairs, default_slack, judge }
 import ./parses
@@ -42,6 +44,7 @@ pub type Problem<Token: Owned> = subjects.Problem<Token>
 pub type InvalidInput = subjects.InvalidInput
 pub type BadPosition<Token: Owned> = subjects.BadPosition<Token>
 pub type Stray = parses.Stray
+pub type BadBaseline = baselines.BadBaseline
 
 pub data Options {
   // Plants a sample of this size from each kind of mistake in each input, and not all of them.
@@ -307,4 +310,10 @@ pub fn inspect<Token: Owned + Copy, E>(
   }
 
   Inspection { parsed, recovery, lost }
+}
+
+// Reads back the report that `to_baseline` wrote.
+pub fn read_baseline<Token: Owned + Copy + Key + Json>(text: Str) -> Report<Token>
+    fails BadBaseline {
+  baselines.report_from<Token>(text)
 }
