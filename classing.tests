@@ -1,0 +1,63 @@
+import ./parses { Diagnostic }
+
+fn recovery(distance: Size, false_errors: Size, kept_nodes: Size, lost_nodes: Size) -> Recovery {
+  Recovery { complaint: Diagnostic { at: 0 }, distance, false_errors, kept_nodes, lost_nodes }
+}
+
+test "one measure makes a mistake worse, or better the other way round" {
+  before = recovery(1, 1, 2, 2)
+  after = each(recovery(2, 1, 2, 2), recovery(1, 2, 2, 2), recovery(1, 1, 1, 3))
+  expect mistake_class(before, after) == :worse and mistake_class(after, before) == :better
+}
+
+test "a fall in one measure isn't made up for by the others" {
+  after = each(recovery(10, 0, 9, 0), recovery(0, 10, 9, 0), recovery(0, 0, 4, 5))
+  expect mistake_class(recovery(9, 9, 5, 4), after) == :mixed
+}
+
+test "a share is of the version's own tree" {
+  expect mistake_class(recovery(0, 0, 1, 1), recovery(0, 0, 5, 5)) == :same
+  expect mistake_class(recovery(0, 0, 1, 1), recovery(0, 0, 6, 5)) == :better
+  expect mistake_class(recovery(0, 0, 9, 2), recovery(0, 0, 1, 1)) == :worse
+}
+
+test "a share is whole if no node is at stake" {
+  expect mistake_class(recovery(0, 0, 0, 0), recovery(0, 0, 7, 0)) == :same
+  expect mistake_class(recovery(0, 0, 0, 0), recovery(0, 0, 7, 1)) == :worse
+  expect mistake_class(recovery(0, 0, 0, 1), recovery(0, 0, 0, 0)) == :better
+}
+
+test "a share isn't rounded, however many nodes there are" {
+  most: Size = 1 << 56
+  expect mistake_class(recovery(0, 0, most, most), recovery(0, 0, most - 1, most)) == :worse
+}
+
+test "a complaint's message and side aren't measures" {
+  before = recovery(1, 0, 1, 0)
+  after = Recovery { ..before, complaint: Diagnostic { at: 3, message: "new" } }
+  expect mistake_class(before, after) == :same
+}
+
+expect mistake_class(recovery(9, 9, 0, 9), none) == :newly_accepted
+expect mistake_class(none, recovery(0, 0, 1, 0)) == :newly_rejected
+expect mistake_class(none, none) == :same
+
+test "a pair is classed by which mistakes are newly hidden, and which newly seen" {
+  outcomes = Hidden.all.map(hidden => PairOutcome.hidden(hidden)) + [:accepted]
+  classes = outcomes.map(before => {
+    outcomes.map(after => pair_class(before, after).words).join(", ")
+  })
+
+  // The rows and the columns are neither, first, second, both and accepted.
+  expect classes == [
+    "same, worse, worse, worse, newly accepted",
+    "better, same, mixed, worse, newly accepted",
+    "better, mixed, same, worse, newly accepted",
+    "better, better, better, same, newly accepted",
+    "newly rejected, newly rejected, newly rejected, newly rejected, same",
+  ]
+
+  expect outcomes.all(before => pair_class(before, :unpaired) == :unpaired)
+}
+
+expect Class.all.filter(class => class.passes) == [:same, :better]
