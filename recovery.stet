@@ -5,6 +5,8 @@ pub module
 import json { Json }
 import random { Rng }
 import ./baselines
+import ./checks { pairs_in, singles_in }
+import ./classing
 import ./mistakes { site_of }
 import ./pairing { Half, choose_pairs, default_slack, judge }
 import ./parses
@@ -38,6 +40,13 @@ pub type Standing<Token: Owned> = ranking.Standing<Token>
 pub type Pair<Token: Owned> = reports.Pair<Token>
 pub type PairTrial<Token: Owned> = reports.PairTrial<Token>
 pub type Hidden = pairing.Hidden
+
+// What has changed since a baseline.
+pub type Check<Token: Owned> = checks.Check<Token>
+pub type CheckedMistake<Token: Owned> = checks.CheckedMistake<Token>
+pub type CheckedPair<Token: Owned> = checks.CheckedPair<Token>
+pub type Class = classing.Class
+pub type PairOutcome = classing.PairOutcome
 
 // What is refused.
 pub type Problem<Token: Owned> = subjects.Problem<Token>
@@ -93,15 +102,7 @@ pub fn grade<Token: Owned + Copy + Key, E>(
     succeeds
   }
 
-  // Every input is checked first, so that a bad one is reported before the long work begins.
-  var checked = List<Subject<Token>>()
-  for input, tokens in inputs {
-    invariant checked.size == input
-    invariant every at, each in checked { each.input == at and is_subject(each, inputs, parse) }
-
-    checked.push(subject_of(input, tokens, parse))
-  }
-
+  checked = subjects_of(inputs, parse)
   alphabet = tokens_to_insert(inputs, insertions)
   var report = Report<Token> { inputs, pair_slack: options.pair_slack }
   for done, subject in checked {
@@ -122,6 +123,30 @@ pub fn grade<Token: Owned + Copy + Key, E>(
   }
 
   report
+}
+
+// Every input is checked first, so that a bad one is reported before the long work begins.
+fn subjects_of<Token: Owned + Copy, E>(
+  inputs: [List<Token>],
+  parse: fn([Token]) -> Parse fails E,
+) -> List<Subject<Token>> fails E | Problem<Token> {
+  claim if succeeds {
+    result.size == inputs.size
+      and (every at, each in result { each.input == at and is_subject(each, inputs, parse) })
+      and every tokens in inputs { is_valid(tokens, parse) }
+  }
+
+  claim if (every tokens in inputs { is_valid(tokens, parse) }) { succeeds }
+
+  var checked = List<Subject<Token>>()
+  for input, tokens in inputs {
+    invariant checked.size == input
+    invariant every at, each in checked { each.input == at and is_subject(each, inputs, parse) }
+
+    checked.push(subject_of(input, tokens, parse))
+  }
+
+  checked
 }
 
 // The claims here and on grade_pairs have conditions in place of a `proved require`. An importer
@@ -316,4 +341,60 @@ pub fn inspect<Token: Owned + Copy, E>(
 pub fn read_baseline<Token: Owned + Copy + Key + Json>(text: Str) -> Report<Token>
     fails BadBaseline {
   baselines.report_from<Token>(text)
+}
+
+// Plants the baseline's mistakes and pairs again, and compares what `parse` makes of each with what
+// the baseline says. The baseline is a report from `read_baseline` or from `grade`.
+pub fn check<Token: Owned + Copy + Key, E>(
+  baseline: Report<Token>,
+  parse: fn([Token]) -> Parse fails E,
+) -> Check<Token> fails E | Problem<Token> {
+  valid = subjects_of(baseline.inputs, parse)
+  var singles = List<CheckedMistake<Token>>()
+  for (input, mistake, before) in singles_in(baseline) {
+    singles.push(check_mistake(valid[input], mistake, before, parse))
+  }
+
+  alone = Map.of(singles, each => ((each.input, each.mistake), each.after))
+  var pairs = List<CheckedPair<Token>>()
+  for (pair, before) in pairs_in(baseline) {
+    first = alone.get((pair.input, pair.first)) else panic("a pair's mistakes are in its report")
+    second = alone.get((pair.input, pair.second)) else panic("a pair's mistakes are in its report")
+    after = outcome_of(valid[pair.input], pair, first, second, baseline.pair_slack, parse)
+    pairs.push(CheckedPair { pair, before, after })
+  }
+
+  Check { inputs: baseline.inputs, mistakes: singles, pairs }
+}
+
+fn check_mistake<Token: Owned + Copy, E>(
+  subject: Subject<Token>,
+  mistake: Mistake<Token>,
+  before: Recovery?,
+  parse: fn([Token]) -> Parse fails E,
+) -> CheckedMistake<Token> fails E | Problem<Token> {
+  site = site_of(mistake, subject.tokens.size)
+  after = measure(subject.nodes, site, subject.parse_broken([mistake], parse))
+  CheckedMistake { input: subject.input, mistake, before, after }
+}
+
+// Plants a pair, given how the parser recovers from each of its mistakes alone.
+fn outcome_of<Token: Owned + Copy + Equal, E>(
+  subject: Subject<Token>,
+  pair: Pair<Token>,
+  first_alone: Recovery?,
+  second_alone: Recovery?,
+  slack: Size,
+  parse: fn([Token]) -> Parse fails E,
+) -> PairOutcome fails E | Problem<Token> {
+  parsed = subject.parse_broken([pair.first, pair.second], parse)
+  (some(one), some(other)) = (first_alone, second_alone) else return :unpaired
+  first = half_of(subject, Trial { input: pair.input, mistake: pair.first, recovery: one }, parse)
+  second =
+    half_of(subject, Trial { input: pair.input, mistake: pair.second, recovery: other }, parse)
+  if judge(first, second, parsed.diagnostics, slack) is some(hidden) {
+    :hidden(hidden)
+  } else {
+    :accepted
+  }
 }

@@ -1,0 +1,40 @@
+// The README's parser, which reads any number of "key ;", and some other versions of it.
+import recovery { Check, Diagnostic, Node, Options, Parse, check, grade, read_baseline }
+
+pub type Version = skip | renamed | stop | lenient
+
+pub fn entries(count: Size) -> List<Text> { "key ; ".repeat(count).words().map(word => Text(word)) }
+
+pub fn parse(tokens: [Text], version: Version) -> Parse {
+  (label, message) = if version == :renamed {
+    ("item", "no")
+  } else {
+    ("entry", "expected an entry")
+  }
+
+  var output = Parse {}, at = 0
+  while at < tokens.size {
+    if tokens[at] == "key" and tokens.get(at + 1) == ";" {
+      output.nodes.push(Node { label, start: at, end: at + 2 })
+      at += 2
+    } else if version == :lenient and tokens[at] == ";" {
+      at += 1
+    } else {
+      output.diagnostics.push(Diagnostic { at, message })
+      if version == :stop { return output }
+      at += 1
+    }
+  }
+
+  output
+}
+
+// The baseline of eight entries, with all their mistakes and all their pairs.
+pub fn saved(version: Version) -> Text {
+  grade([entries(8)], Options { pairs_per_input: none }, tokens => parse(tokens, version))
+    .to_baseline()
+}
+
+pub fn checked(version: Version, against: Version) -> Check<Text> {
+  check(read_baseline<Text>(saved(against)), tokens => parse(tokens, version))
+}
