@@ -1,8 +1,8 @@
 // The results of checking a parser against a baseline.
 import ./classing { Class, PairOutcome, mistake_class, pair_class }
-import ./mistakes { Mistake }
+import ./mistakes { Kind, Mistake }
 import ./reports { Pair, Report }
-import ./scoring { Recovery }
+import ./scoring { Recovery, Score }
 
 // `before` is from the baseline, and `after` from the parser that was checked. Each is none if that
 // version accepts the edit.
@@ -14,6 +14,9 @@ pub data CheckedMistake<Token: Owned> {
 }
 
 pub fn CheckedMistake.class(self) -> Class { mistake_class(@before, @after) }
+
+// The score before and after, if both versions complain.
+fn CheckedMistake.scores(self) -> (Score, Score)? { ((try @before).score(), (try @after).score()) }
 
 pub data CheckedPair<Token: Owned> { pair: Pair<Token>, before: PairOutcome, after: PairOutcome }
 
@@ -29,6 +32,39 @@ pub data Check<Token: Owned> {
 // Whether every mistake and every pair is the same or better.
 pub fn Check.passed(self) -> Bool {
   @mistakes.all(each => each.class().passes) and @pairs.all(each => each.class().passes)
+}
+
+// The worse and the mixed mistakes, with the largest fall in score first. Those that tie stay in
+// the baseline's order.
+pub fn Check.regressions<Token: Owned + Copy>(self) -> List<CheckedMistake<Token>> {
+  @mistakes.filter(each => each.class() is :worse | :mixed).sorted_by(each => rise_in_score(each))
+}
+
+fn rise_in_score<Token: Owned>(checked: CheckedMistake<Token>) -> Int {
+  (before, after) =
+    checked.scores() else panic("both versions complain of a worse or mixed mistake")
+  after - before
+}
+
+// Both versions' mean scores, rounded down, and how many mistakes they're the mean of.
+pub data Scores { mistakes: Size, before: Score, after: Score }
+
+// The mean scores for one kind of mistake, or else for all. Only those that both versions complain
+// of are scored, and this returns none if there are none.
+pub fn Check.scores(self, kind: Kind? = none) -> Scores? {
+  scored = @mistakes.filter_map(each => if kind is none or kind == each.mistake.kind() {
+    each.scores()
+  } else {
+    none
+  })
+
+  if scored.is_empty() { return none }
+
+  Scores {
+    mistakes: scored.size,
+    before: scored.sum(each => Int(each.0)) / scored.size,
+    after: scored.sum(each => Int(each.1)) / scored.size,
+  }
 }
 
 // Each of a baseline's mistakes, after the number of its input and before its recovery.

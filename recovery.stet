@@ -45,6 +45,7 @@ pub type Hidden = pairing.Hidden
 pub type Check<Token: Owned> = checks.Check<Token>
 pub type CheckedMistake<Token: Owned> = checks.CheckedMistake<Token>
 pub type CheckedPair<Token: Owned> = checks.CheckedPair<Token>
+pub type Scores = checks.Scores
 pub type Class = classing.Class
 pub type PairOutcome = classing.PairOutcome
 

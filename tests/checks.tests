@@ -1,5 +1,5 @@
 import recovery { BadPosition, Check, CheckedMistake, Class, Diagnostic, InvalidInput, Mistake }
-import recovery { Node, Options, Parse, check, grade, read_baseline }
+import recovery { Kind, Node, Options, Parse, Scores, check, grade, read_baseline }
 import ./entries { Version, checked, entries, parse, saved }
 
 fn tally(classes: [Class]) -> Text {
@@ -38,6 +38,17 @@ test "a parser that now stops at its first complaint fails" {
   expect found(result, :swap(14)).class() == :better
   expect found(result, :swap(12)).class() == :mixed
   expect scores_of(found(result, :swap(12))) == (833, 952)
+
+  expect Kind.all.map(kind => result.scores(kind)) == [
+    Scores { mistakes: 16, before: 916, after: 749 },
+    Scores { mistakes: 18, before: 925, after: 768 },
+    Scores { mistakes: 15, before: 833, after: 755 },
+    Scores { mistakes: 8, before: 833, after: 833 },
+  ]
+
+  expect result.regressions().size == 29 + 14
+  expect result.regressions()[0].mistake == :delete(0)
+  expect scores_of(result.regressions()[0]) == (1000, 666)
 }
 
 test "so does one that now carries on, though most things are better" {
@@ -45,6 +56,9 @@ test "so does one that now carries on, though most things are better" {
   expect not result.passed()
   expect mistake_counts(result) == "21 same, 29 better, 1 worse, 14 mixed"
   expect pair_counts(result) == "330 better"
+  expect Kind.all.all(kind => result.scores(kind) is some(mean) and mean.after >= mean.before)
+  expect result.regressions()[..2].map(each => (each.mistake, scores_of(each)))
+    == [(:swap(14), (1000, 833)), (:swap(12), (952, 833))]
 }
 
 test "a parser that has become lenient fails, and leaves pairs unpaired" {
@@ -54,6 +68,8 @@ test "a parser that has become lenient fails, and leaves pairs unpaired" {
   expect pair_counts(result) == "135 same, 195 unpaired"
   expect found(result, :swap(1)).class() == :mixed
   expect scores_of(found(result, :swap(1))) == (833, 833)
+  expect result.scores(:delete) == Scores { mistakes: 8, before: 833, after: 833 }
+  expect result.scores()?.mistakes == 57 - 17
 }
 
 test "one that has become strict fails too, and is given only the baseline's pairs" {
@@ -61,6 +77,13 @@ test "one that has become strict fails too, and is given only the baseline's pai
   expect not result.passed()
   expect mistake_counts(result) == "33 same, 8 worse, 7 mixed, 17 newly rejected"
   expect pair_counts(result) == "135 same"
+  expect result.scores()?.mistakes == 57 - 17
+}
+
+test "a parser that accepts everything has no scores, and nor has its baseline" {
+  result = check(read_baseline<Text>(saved(:skip)), _ => Parse {})
+  expect not result.passed() and result.regressions().is_empty()
+  expect result.scores() is none and result.scores(:swap) is none
 }
 
 // Leaves out its first few nodes whenever it complains.
@@ -79,6 +102,9 @@ test "one more lost node in 3,000 is worse, though no score shows it" {
   deletions = result.mistakes.filter(each => each.mistake is :delete(at) and at >= 4)
   expect not result.passed() and deletions.size == 20
   expect deletions.all(each => each.class() == :worse and scores_of(each).0 == scores_of(each).1)
+
+  // They all tie, so they're listed in the baseline's order.
+  expect result.regressions().filter(each => deletions.has(each)) == deletions
 }
 
 // Complains, a little late, of each token that is followed by the wrong one.
