@@ -1,8 +1,10 @@
 // The results of checking a parser against a baseline.
+import ./check_printing { check_text }
 import ./classing { Class, PairOutcome, mistake_class, pair_class }
-import ./mistakes { Kind, Mistake }
+import ./mistakes { Kind, Mistake, Site }
+import ./parses { Diagnostic, Node, Parse }
 import ./reports { Pair, Report }
-import ./scoring { Recovery, Score }
+import ./scoring { Recovery, Score, lost_nodes }
 
 // `before` is from the baseline, and `after` from the parser that was checked. Each is none if that
 // version accepts the edit.
@@ -11,12 +13,30 @@ pub data CheckedMistake<Token: Owned> {
   mistake: Mistake<Token>,
   before: Recovery?,
   after: Recovery?,
+  evidence: Evidence? = none,  // Only a worse or mixed mistake has this.
 }
 
 pub fn CheckedMistake.class(self) -> Class { mistake_class(@before, @after) }
 
 // The score before and after, if both versions complain.
 fn CheckedMistake.scores(self) -> (Score, Score)? { ((try @before).score(), (try @after).score()) }
+
+// The new parser's first few diagnostics and lost nodes, at positions in the original. A long input
+// can have thousands for each mistake, so the rest are left to `inspect`.
+pub data Evidence { diagnostics: List<Diagnostic>, lost: List<Node> }
+
+const evidence_size = 3
+
+pub fn evidence_from(original: [Node], site: Site, take broken: Parse) -> Evidence {
+  diagnostics = broken.diagnostics
+    .sorted_by(each => each.at)
+    .first_items(evidence_size)
+    .map(each => { Diagnostic { ..each, at: site.original_position(each.at) } })
+
+  var lost = lost_nodes(original, site, take broken.nodes)
+  lost.sort_by_int(node => node.start)
+  Evidence { diagnostics, lost: lost.first_items(evidence_size) }
+}
 
 pub data CheckedPair<Token: Owned> { pair: Pair<Token>, before: PairOutcome, after: PairOutcome }
 
@@ -65,6 +85,11 @@ pub fn Check.scores(self, kind: Kind? = none) -> Scores? {
     before: scored.sum(each => Int(each.0)) / scored.size,
     after: scored.sum(each => Int(each.1)) / scored.size,
   }
+}
+
+// Lays the check out as plain text, with up to this many examples in each list.
+pub fn Check.to_text<Token: Owned + Copy + Shown>(self, examples: Size = 5) -> Text {
+  check_text(self, examples)
 }
 
 // Each of a baseline's mistakes, after the number of its input and before its recovery.

@@ -107,9 +107,13 @@ fn accepted_section<Token: Owned + Copy + Shown>(report: Report<Token>, examples
 }
 
 // Shows the first few items, and says how many it left out.
-fn listing<Item>(items: [Item], examples: Size, row_of: fn(Item) -> List<Text>) -> Text {
+pub fn listing<Item>(items: [Item], examples: Size, row_of: fn(Item) -> List<Text>) -> Text {
   shown = format_table(items.first_items(examples).map(item => row_of(item)), [])
-  if 0 < examples < items.size { "{shown}and {items.size - examples} more\n" } else { shown }
+  shown + left_out(items.size, examples)
+}
+
+pub fn left_out(count: Size, examples: Size) -> Text {
+  if 0 < examples < count { "and {count - examples} more\n" } else { "" }
 }
 
 fn description<Token: Owned + Copy + Shown>(mistake: Mistake<Token>, tokens: [Token]) -> Text {
@@ -121,12 +125,12 @@ fn description<Token: Owned + Copy + Shown>(mistake: Mistake<Token>, tokens: [To
   }
 }
 
-fn located<Token: Owned + Copy + Shown>(mistake: Mistake<Token>, tokens: [Token]) -> Text {
+pub fn located<Token: Owned + Copy + Shown>(mistake: Mistake<Token>, tokens: [Token]) -> Text {
   "{description(mistake, tokens)} at {mistake.at()}"
 }
 
 // The broken input around the mistake, with a mark where it begins.
-fn excerpt<Token: Owned + Copy + Shown>(mistake: Mistake<Token>, tokens: [Token]) -> Text {
+pub fn excerpt<Token: Owned + Copy + Shown>(mistake: Mistake<Token>, tokens: [Token]) -> Text {
   broken = mistake.apply(tokens)
   before = broken[..mistake.at()].last_items(context).map(token => "{spelling(token)} ").join("")
   after = broken[mistake.at()..].first_items(context).map(token => " {spelling(token)}").join("")
@@ -139,8 +143,12 @@ fn spelling<Token: Shown>(token: Token) -> Text {
   text = "{token}"
   if text.is_empty() { return `\empty` }
 
-  spelled = text.char_list().map(character => escaped(character)).join("")
+  spelled = visible(text)
   if text.starts_with(" ") or text.ends_with(" ") { spelled.replace(" ", `\s`) } else { spelled }
+}
+
+pub fn visible(text: Str) -> Text {
+  text.char_list().map(character => escaped(character)).join("")
 }
 
 fn escaped(character: Char) -> Text {

@@ -5,8 +5,8 @@ pub module
 import json { Json }
 import random { Rng }
 import ./baselines
-import ./checks { pairs_in, singles_in }
-import ./classing
+import ./checks { evidence_from, pairs_in, singles_in }
+import ./classing { mistake_class }
 import ./mistakes { site_of }
 import ./pairing { Half, choose_pairs, default_slack, judge }
 import ./parses
@@ -45,6 +45,7 @@ pub type Hidden = pairing.Hidden
 pub type Check<Token: Owned> = checks.Check<Token>
 pub type CheckedMistake<Token: Owned> = checks.CheckedMistake<Token>
 pub type CheckedPair<Token: Owned> = checks.CheckedPair<Token>
+pub type Evidence = checks.Evidence
 pub type Scores = checks.Scores
 pub type Class = classing.Class
 pub type PairOutcome = classing.PairOutcome
@@ -375,8 +376,15 @@ fn check_mistake<Token: Owned + Copy, E>(
   parse: fn([Token]) -> Parse fails E,
 ) -> CheckedMistake<Token> fails E | Problem<Token> {
   site = site_of(mistake, subject.tokens.size)
-  after = measure(subject.nodes, site, subject.parse_broken([mistake], parse))
-  CheckedMistake { input: subject.input, mistake, before, after }
+  parsed = subject.parse_broken([mistake], parse)
+  after = measure(subject.nodes, site, parsed)
+  evidence = if mistake_class(before, after) is :worse | :mixed {
+    evidence_from(subject.nodes, site, parsed)
+  } else {
+    none
+  }
+
+  CheckedMistake { input: subject.input, mistake, before, after, evidence }
 }
 
 // Plants a pair, given how the parser recovers from each of its mistakes alone.
