@@ -1,10 +1,12 @@
-// Compares whole reports with a slow model. The model does no arithmetic on shifts. It tags each
-// place in the input with its index, and lets the edits carry the tags along.
+// Compares whole reports and checks with a slow model. The model does no arithmetic on shifts. It
+// tags each place in the input with its index, and lets the edits carry the tags along.
+import json { Json }
 import random
 import recovery { Accepted, Diagnostic, Hidden, Mistake, Node, Options, Pair, PairTrial, Parse }
-import recovery { Kind, Recovery, Report, Trial, grade }
+import recovery { Check, CheckedMistake, Class, Kind, PairOutcome, Recovery, Report, Scores }
+import recovery { Trial, check, grade, read_baseline }
 
-type Letter = a | b | c
+type Letter is Json = a | b | c
 type Word = List<Letter> where it.size <= 7
 
 // An inserted token has no origin. A swap exchanges the tokens of two places, and not their tags.
@@ -287,4 +289,180 @@ fn pairs_in(report: Report<Letter>, input: Int) -> List<Pair<Letter>> {
   (report.pairs.map(trial => trial.pair) + report.accepted_pairs).filter(
     pair => pair.input == input
   )
+}
+
+// Each measure is +1 if it improved, and -1 if it fell back.
+fn model_class(moves: [Int]) -> Class {
+  if moves.has(-1) and moves.has(1) { return :mixed }
+  if moves.has(-1) { :worse } else if moves.has(1) { :better } else { :same }
+}
+
+fn edit_class(did_complain: Bool, does_complain: Bool) -> Class {
+  if did_complain == does_complain {
+    :same
+  } else if does_complain {
+    :newly_rejected
+  } else {
+    :newly_accepted
+  }
+}
+
+// These trees are so small that a float tells any two shares apart.
+fn model_share(recovery: Recovery) -> F64 {
+  if recovery.lost_nodes == 0 { return 1.0 }
+  F64(recovery.kept_nodes) / F64(recovery.kept_nodes + recovery.lost_nodes)
+}
+
+fn model_mistake_class(before: Recovery?, after: Recovery?) -> Class {
+  (some(was), some(now)) =
+    (before, after) else return edit_class(before is not none, after is not none)
+  gain = model_share(now) - model_share(was)
+  model_class([
+    (was.distance - now.distance).sign(),
+    (was.false_errors - now.false_errors).sign(),
+    if gain > 0.0 { 1 } else if gain < 0.0 { -1 } else { 0 },
+  ])
+}
+
+fn model_pair_class(before: Hidden?, after: Hidden?) -> Class {
+  (some(was), some(now)) =
+    (before, after) else return edit_class(before is not none, after is not none)
+  model_class([Hidden.first, Hidden.second].map(one => {
+    [one, :both].count(each => each == was) - [one, :both].count(each => each == now)
+  }))
+}
+
+fn outcome(hidden: Hidden?) -> PairOutcome {
+  if hidden is some(which) { :hidden(which) } else { :accepted }
+}
+
+// Answers as the old parser does for some inputs, and as another one for the rest.
+fn changed_parse(tokens: [Letter], valid: [List<Letter>], seed: u8, change: Little) -> Parse {
+  is_changed = tokens.sum(token => Int(token)) % 3 <= change
+  erratic_parse(tokens, valid, if is_changed { seed +% 1 } else { seed })
+}
+
+// A saved sample, whose pairs have a slack that may not be the default.
+fn sampled_baseline(inputs: [List<Letter>], seed: u8, slack: Size) -> Report<Letter> {
+  options = Options {
+    mistakes_per_kind: 4,
+    pairs_per_input: 15,
+    pair_gap: 1,
+    pair_slack: slack,
+    seed,
+  }
+
+  report = grade(inputs, options, Letter.all, each => erratic_parse(each, inputs, seed))
+  read_baseline<Letter>(report.to_baseline())
+}
+
+test "a parser checked against its own saved baseline is the same in everything" (
+  one: Word,
+  other: Word,
+  seed: u8,
+  slack: Little,
+) {
+  inputs: List<List<Letter>> = [one, other]
+  result = check(sampled_baseline(inputs, seed, slack), each => erratic_parse(each, inputs, seed))
+  expect result.passed()
+  expect result.mistakes.all(each => each.class() == :same and each.before == each.after)
+  expect result.pairs.all(each => each.class() == :same and each.before == each.after)
+}
+
+test "a changed parser's mistakes are classed, listed and scored as the model does it" (
+  one: Word,
+  other: Word,
+  seed: u8,
+  change: Little,
+) {
+  inputs: List<List<Letter>> = [one, other]
+  baseline = sampled_baseline(inputs, seed, 2)
+  result = check(baseline, each => changed_parse(each, inputs, seed, change))
+  expect result.mistakes.map(each => (each.input, each.mistake))
+    == baseline.trials.map(each => (each.input, each.mistake))
+      + baseline.accepted.map(each => (each.input, each.mistake))
+
+  var listed = List<CheckedMistake<Letter>>(), scored = List<(Kind, Int, Int)>()
+  for checked in result.mistakes {
+    tokens = inputs[checked.input]
+    before = model_recovery(tokens, checked.mistake, each => erratic_parse(each, inputs, seed))
+    after =
+      model_recovery(tokens, checked.mistake, each => changed_parse(each, inputs, seed, change))
+    class = model_mistake_class(before, after)
+    expect checked.before == before and checked.after == after and checked.class() == class
+    expect (checked.evidence is not none) == (class is :worse | :mixed)
+    if class is not (:same | :better) { expect not result.passed() }
+
+    (some(was), some(now)) = (before, after) else continue
+    scored.push((checked.mistake.kind(), was.score(), now.score()))
+    if checked.evidence is some(evidence) {
+      said =
+        complaints(tokens, [checked.mistake], each => changed_parse(each, inputs, seed, change))
+      expect evidence.diagnostics.map(each => each.at) == said.sorted().first_items(3)
+      expect evidence.lost.size == min(3, now.lost_nodes)
+      listed.insert(listed.count(each => fall(each) >= fall(checked)), checked)
+    }
+  }
+
+  expect result.regressions() == listed
+  expect result.scores() == model_scores(scored)
+  for kind in Kind.all {
+    expect result.scores(kind) == model_scores(scored.filter(each => each.0 == kind))
+  }
+}
+
+fn fall(checked: CheckedMistake<Letter>) -> Int {
+  (some(was), some(now)) = (checked.before, checked.after) else panic("it has no scores")
+  was.score() - now.score()
+}
+
+fn model_scores(scored: [(Kind, Int, Int)]) -> Scores? {
+  if scored.is_empty() { return none }
+  before = scored.sum(each => each.1) / scored.size
+  Scores { mistakes: scored.size, before, after: scored.sum(each => each.2) / scored.size }
+}
+
+test "a changed parser's pairs are classed as the model classes them" (
+  one: Word,
+  other: Word,
+  seed: u8,
+  change: Little,
+  slack: Little,
+) {
+  inputs: List<List<Letter>> = [one, other]
+  baseline = sampled_baseline(inputs, seed, slack)
+  result = check(baseline, each => changed_parse(each, inputs, seed, change))
+  expect result.pairs.map(each => each.pair)
+    == baseline.pairs.map(trial => trial.pair) + baseline.accepted_pairs
+
+  for checked in result.pairs {
+    input = checked.pair.input
+    before = baseline.pairs.first_where(trial => trial.pair == checked.pair)?.hidden
+    alone = [checked.pair.first, checked.pair.second].filter_map(mistake => {
+      recovery = try model_recovery(
+        inputs[input],
+        mistake,
+        each => changed_parse(each, inputs, seed, change),
+      )
+      Trial { input, mistake, recovery }
+    })
+
+    expect checked.before == outcome(before)
+    if alone is [first, second] {
+      after = model_hidden(
+        inputs[input],
+        first,
+        second,
+        slack,
+        each => changed_parse(each, inputs, seed, change),
+      )
+      expect checked.after == outcome(after) and checked.class() == model_pair_class(before, after)
+    } else {
+      expect checked.after == :unpaired and checked.class() == :unpaired
+    }
+
+    // Any one pair can fail a check in which all else is fine.
+    expect Check { ..result, mistakes: [], pairs: [checked] }.passed()
+      == (checked.class() is :same | :better)
+  }
 }
