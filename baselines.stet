@@ -2,7 +2,7 @@
 //
 // The first line names the format, and the last has a checksum. The others are Lines, in JSON.
 import crc { crc64 }
-import json { Json }
+import json { Json, RawJson }
 import ./mistakes { Mistake, site_of }
 import ./reports { Accepted, Pair, PairTrial, Report, Trial }
 
@@ -18,13 +18,60 @@ type Line<Token: Owned> =
 
 Line<Token: Owned + Json> is Json { is_saved = true }
 
+// Only a Line<RawJson> is ever written or read, and each token is converted separately. `stet add`
+// rejects a package whose generic function gives json a generic type of its own.
+fn line_text<Token: Owned + Json>(line: Line<Token>) -> Text {
+  json.encode(converted(line, token => json.encode_raw(token)))
+}
+
+fn line_from<Token: Owned + Json>(text: Str) -> Line<Token> fails json.Error {
+  converted(json.decode<Line<RawJson>>(text), raw => raw.decode<Token>())
+}
+
+fn converted<From: Owned, To: Owned, E>(
+  line: Line<From>,
+  convert: fn(From) -> To fails E,
+) -> Line<To> fails E {
+  match line {
+    :pair_slack(slack) => :pair_slack(slack)
+    :input(tokens) => :input(tokens.map(token => convert(token)))
+    :trial(Trial { input, mistake, recovery }) =>
+      :trial(Trial { input, mistake: converted_mistake(mistake, convert), recovery })
+    :accepted(Accepted { input, mistake }) =>
+      :accepted(Accepted { input, mistake: converted_mistake(mistake, convert) })
+    :pair(PairTrial { pair, hidden }) =>
+      :pair(PairTrial { pair: converted_pair(pair, convert), hidden })
+    :accepted_pair(pair) => :accepted_pair(converted_pair(pair, convert))
+  }
+}
+
+fn converted_pair<From: Owned, To: Owned, E>(
+  pair: Pair<From>,
+  convert: fn(From) -> To fails E,
+) -> Pair<To> fails E {
+  first = converted_mistake(pair.first, convert)
+  Pair { input: pair.input, first, second: converted_mistake(pair.second, convert) }
+}
+
+fn converted_mistake<From: Owned, To: Owned, E>(
+  mistake: Mistake<From>,
+  convert: fn(From) -> To fails E,
+) -> Mistake<To> fails E {
+  match mistake {
+    :delete(at) => :delete(at)
+    :insert(at, token) => :insert(at, convert(token))
+    :swap(at) => :swap(at)
+    :truncate(at) => :truncate(at)
+  }
+}
+
 pub fn baseline_text<Token: Owned + Copy + Json>(report: Report<Token>) -> Text {
-  var lines: List<Text> = [first_line, json.encode(Line<Token>.pair_slack(report.pair_slack))]
-  for tokens in report.inputs { lines.push(json.encode(Line<Token>.input(tokens))) }
-  for trial in report.trials { lines.push(json.encode(Line<Token>.trial(trial))) }
-  for accepted in report.accepted { lines.push(json.encode(Line<Token>.accepted(accepted))) }
-  for trial in report.pairs { lines.push(json.encode(Line<Token>.pair(trial))) }
-  for pair in report.accepted_pairs { lines.push(json.encode(Line<Token>.accepted_pair(pair))) }
+  var lines: List<Text> = [first_line, line_text<Token>(:pair_slack(report.pair_slack))]
+  for tokens in report.inputs { lines.push(line_text<Token>(:input(tokens))) }
+  for trial in report.trials { lines.push(line_text<Token>(:trial(trial))) }
+  for accepted in report.accepted { lines.push(line_text<Token>(:accepted(accepted))) }
+  for trial in report.pairs { lines.push(line_text<Token>(:pair(trial))) }
+  for pair in report.accepted_pairs { lines.push(line_text<Token>(:accepted_pair(pair))) }
 
   body = lines.join("\n")
   "{body}\n{last_line(body)}\n"
@@ -66,7 +113,7 @@ pub fn report_from<Token: Owned + Copy + Key + Json>(text: Str) -> Report<Token>
   var report = Report<Token> { inputs: [] }, tried = Set<(Size, Mistake<Token>)>()
   for at in 1..last {
     number = at + 1
-    line = json.decode<Line<Token>>(lines[at]) catch error { fail :unreadable(number, "{error}") }
+    line = line_from<Token>(lines[at]) catch error { fail :unreadable(number, "{error}") }
     match take line {
       :pair_slack(slack) => report.pair_slack = slack
       :input(tokens) => report.inputs.push(tokens)
