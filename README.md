@@ -3,7 +3,8 @@ Grades how useful a parser stays while its text is broken. You supply valid toke
 function that returns diagnostics and labeled spans. The package deletes, inserts, swaps and
 truncates tokens, and reports how near each complaint lands, how many false errors come with it and
 how much of the tree survives. It also plants distant pairs of mistakes, to see whether one hides
-the other, and ranks the kinds of mistake that are handled worst.
+the other, and ranks the kinds of mistake that are handled worst. You can commit a report as a
+baseline, and have your build fail when a changed parser does worse.
 
 ## Using it
 Add the package with `stet add DIR tools/recovery`, where DIR is this folder.
@@ -67,6 +68,7 @@ demo/main.stet is a larger example, which compares two recovery strategies in on
 | `report.ranking()` | The kinds of mistake, worst first, each with its averages and its worst trial. |
 | `report.ranking_by_token()` | The same, with deleting `)` ranked apart from deleting `;`. |
 | `report.to_text(examples = 5)` | The report as text. In an excerpt, `»` marks the mistake. |
+| `report.to_baseline()` | The whole report as text to commit, with its inputs and its `pair_slack`. |
 | `inspect(tokens, mistake, parse)` | One mistake's parse and recovery, and which nodes it cost. The mistake has to fit the tokens. |
 | `mistake.apply(tokens)` | The broken input. |
 
@@ -83,9 +85,104 @@ with the square of an input's length. With the demo's parser, 1,000 tokens take 
 4,000 take about 8 seconds. For long inputs, set `mistakes_per_kind`: at 100, an input of 100,000
 tokens takes about 3 seconds.
 
+## Failing a build when the parser slips
+This program uses the `parse` from above. If your package.stet has `limits` for it, add the line
+`may edit parser.baseline` there.
+
+```stet
+import io
+import tools/recovery { Diagnostic, Node, Parse, check, grade, read_baseline }
+
+fn main() -> u8 {
+  if Env.args() is [word] and word == "save" {
+    inputs = ["key ; ".repeat(8).words().map(each => Text(each))]
+    io.save("parser.baseline", grade(inputs, tokens => parse(tokens)).to_baseline())
+    return 0
+  }
+
+  baseline = read_baseline<Text>(io.read_text("parser.baseline"))
+  result = check(baseline, tokens => parse(tokens))
+  Console.print(result.to_text())
+  if result.passed() { 0 } else { 1 }
+}
+```
+
+1. Run `stet run src/main.stet -- save`, and commit parser.baseline.
+2. Have your build run `stet run src/main.stet`. It exits with 1 if the check fails or is refused.
+3. If it fails, mend the parser. Or if you meant the change, save again and commit that. Save after
+   an improvement too, or the parser can slip back unnoticed.
+
+If you make `parse` return at its first complaint, the build fails, and its output begins:
+
+```text
+The check failed.
+
+class           mistakes  pairs
+same                  21      0
+better                 1      0
+worse                 29    330
+mixed                 14      0
+newly accepted         0      0
+newly rejected         0      0
+unpaired               -      0
+
+Scores out of 1000, for the mistakes that both versions complain of
+kind      mistakes  before  after
+delete          16     916    749
+insert          18     925    768
+swap            15     833    755
+truncate         8     833    833
+all             57     885    768
+
+Worse or mixed mistakes, largest fall in score first: 43
+worse  input 0  delete key at 0  » ; key ; key
+          score  distance  false errors  nodes kept
+  before   1000         0             0      7 of 7
+  after     666         0             0      0 of 7
+  says "expected an entry" at 1
+  loses "entry" from 2 to 4
+  loses "entry" from 4 to 6
+  loses "entry" from 6 to 8
+```
+
+A check plants exactly the baseline's mistakes and pairs, and judges pairs with the slack that they
+were graded with. It refuses an invalid input or a stray position as `grade` does. Each mistake and
+pair gets one `Class`, and the check passes only if all are `:same` or `:better`.
+
+| Class | A mistake | A pair |
+|-|-|-|
+| `:same` | No measure changed, or both versions accept it. | The same mistakes are hidden, or both versions accept it. |
+| `:better` | A measure improved, and none fell back. | A mistake is newly seen, and none is newly hidden. |
+| `:worse` | A measure fell back, and none improved. | A mistake is newly hidden, and none is newly seen. |
+| `:mixed` | One fell back, and one improved. | One is newly hidden, and one newly seen. |
+| `:newly_accepted` | Only the baseline's parser complains. | The same, of the two together. |
+| `:newly_rejected` | Only the new parser complains. | The same, of the two together. |
+| `:unpaired` | | One of its mistakes no longer draws a complaint alone. This comes before the others. |
+
+The measures are the distance, the false errors and the share of nodes kept. Each version's share is
+of its own tree, isn't rounded, and is whole if no node is at stake. So you can rename a message or
+a label, and one more lost node counts even where the score can't show it.
+
+| Call or field | What it gives |
+|-|-|
+| `read_baseline<Token>(text)` | The `Report` that was saved. It fails with a `BadBaseline`, which says why, if the text isn't a baseline, has lost anything or has a mistake that doesn't fit. |
+| `check(baseline, parse)` | A `Check`. The baseline can also come straight from `grade`. |
+| `result.passed()` | The verdict. |
+| `result.mistakes` | Each mistake, with its `class()` and its `Recovery` `before` and `after`. That's none where the edit is accepted. |
+| `result.pairs` | Each pair, with its `class()` and its outcomes `before` and `after`: `:hidden(which)`, `:accepted` or `:unpaired`. |
+| `result.scores(kind)` | Both versions' mean scores, for one kind or, if it's left out, for all. Only mistakes that both complain of are scored, and it's none if there are none. |
+| `result.regressions()` | The worse and mixed mistakes, largest fall in score first, with ties in the baseline's order. Each has `evidence`: the new parser's three earliest diagnostics and lost nodes, at positions in the original. |
+| `result.to_text(examples = 5)` | The check as text. |
+
+Saving and reading need a token that's `Json`. Texts, characters and integers already are. For a
+variant, write `import json { Json }` and `type Token is Json = key | semicolon`. A baseline ends
+with a checksum, so don't edit or merge one by hand. Save it again.
+
 ## What's measured
 - **Distance** is the number of tokens between the edit and the nearest diagnostic, after mapping
   that back to the original. A complaint at an edited token, or at the one after it, is at 0.
+  A mistake in a run of equal tokens is measured from the run's end. So if an extra `(` follows
+  `((((`, a parser that blames the first is 4 tokens off, though the text is the same.
 - **False errors** are all the other diagnostics.
 - **A node is kept** if the broken parse has one with the same label over the same original tokens,
   and is otherwise **lost**. A node that overlaps the edit is neither.

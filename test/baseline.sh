@@ -1,0 +1,59 @@
+#!/bin/sh
+# Follows the README's routine in a new project, with the README's own code: saves a baseline, passes
+# a check, and then changes the parser and fails one. It does the same with 100,000 tokens.
+set -eu
+package=$PWD
+scratch=$(mktemp -d)
+trap 'rm -rf "$scratch"' EXIT
+
+# Prints the README's nth block of code in a language.
+block() {
+  awk -v fence="\`\`\`$1" -v nth="$2" '
+    /^```$/ { inside = 0 }
+    inside
+    $0 == fence && ++seen == nth { inside = 1 }' "$package/README.md"
+}
+
+# Runs a command, which has to exit with this code, and keeps what it prints.
+exits_with() {
+  expected=$1
+  shift
+  code=0
+  timeout 120 "$@" > printed 2>&1 || code=$?
+  [ "$code" = "$expected" ] || { cat printed; echo "expected $expected from $*, and got $code"; exit 1; }
+}
+
+printed() { grep -q -e "$1" printed || { cat printed; echo "expected a line with $1"; exit 1; }; }
+
+stet new "$scratch/app" tool empty
+cd "$scratch/app"
+rm -f src/*.tests
+echo "  may edit parser.baseline" >> package.stet
+stet add "$package" tools/recovery
+{ block stet 2; echo; block stet 1 | sed -n '/^fn parse/,/^}/p'; } > skipping
+sed 's/^      at += 1$/      return output/' skipping > stopping
+
+cp skipping src/main.stet
+exits_with 0 stet run src/main.stet -- save
+exits_with 0 stet run src/main.stet
+printed '^The check passed'
+
+# The long input is sampled, and is saved by the same parser.
+sed -e 's/repeat(8)/repeat(50_000)/' -e 's/grade(inputs,/& recovery.Options { mistakes_per_kind: 25, pairs_per_input: 50 },/' \
+  skipping > src/main.stet
+stet build
+mkdir long
+(cd long && exits_with 0 ../tmp/main save && exits_with 0 ../tmp/main && printed '^same  *100  *50$')
+
+cp stopping src/main.stet
+stet build
+(cd long && exits_with 1 ../tmp/main && printed '^Worse or mixed pairs: 50$')
+
+# The README shows how the text begins.
+exits_with 1 tmp/main
+block text 2 > shown
+head -n "$(wc -l < shown)" printed | diff shown -
+
+sed -i.whole 100d parser.baseline
+exits_with 1 tmp/main
+printed 'part of it was lost or changed'
