@@ -1,6 +1,7 @@
 // The results of checking a parser against a baseline.
 import ./check_printing { check_text }
-import ./classing { Class, PairOutcome, mistake_class, pair_class }
+import ./classing { Class, PairOutcome, is_newly_hidden, is_worse_in_a_measure, mistake_class }
+import ./classing { pair_class }
 import ./mistakes { Kind, Mistake, Site }
 import ./parses { Diagnostic, Node, Parse }
 import ./reports { Pair, Report }
@@ -51,13 +52,47 @@ pub data Check<Token: Owned> {
 
 // Whether every mistake and every pair is the same or better.
 pub fn Check.passed(self) -> Bool {
+  claim result
+    == ((every each in @mistakes { each.class() is :same | :better })
+      and every each in @pairs { each.class() is :same | :better })
+
+  // No fall gets through, whatever else improved.
+  claim if result {
+    not (any each in @mistakes { has_slipped(each) })
+  }
+
+  claim if result {
+    every each in @pairs {
+      if each.before is :hidden(was) {
+        each.after is :hidden(now) and not is_newly_hidden(was, now)
+      }
+    }
+  }
+
   @mistakes.all(each => each.class().passes) and @pairs.all(each => each.class().passes)
+}
+
+spec fn has_slipped<Token: Owned>(checked: CheckedMistake<Token>) -> Bool {
+  checked.before is some(was) and checked.after is some(now) and is_worse_in_a_measure(was, now)
 }
 
 // The worse and the mixed mistakes, with the largest fall in score first. Those that tie stay in
 // the baseline's order.
 pub fn Check.regressions<Token: Owned + Copy>(self) -> List<CheckedMistake<Token>> {
+  claim is_permutation(result, @mistakes.filter(each => has_slipped(each)))
+  claim every j in 0..result.size {
+    every i in 0..j { fall(result[i]) >= fall(result[j]) }
+  }
+
   @mistakes.filter(each => each.class() is :worse | :mixed).sorted_by(each => rise_in_score(each))
+}
+
+spec fn fall<Token: Owned>(checked: CheckedMistake<Token>) -> Int {
+  points(checked.before) - points(checked.after)
+}
+
+spec fn points(recovery: Recovery?) -> Int {
+  if recovery is some(each) { each.score() } else { 0 }
 }
 
 fn rise_in_score<Token: Owned>(checked: CheckedMistake<Token>) -> Int {
@@ -72,6 +107,19 @@ pub data Scores { mistakes: Size, before: Score, after: Score }
 // The mean scores for one kind of mistake, or else for all. Only those that both versions complain
 // of are scored, and this returns none if there are none.
 pub fn Check.scores(self, kind: Kind? = none) -> Scores? {
+  spec counted = @mistakes.filter(each => {
+    each.before is not none
+      and each.after is not none
+      and (kind is none or kind == each.mistake.kind())
+  })
+
+  claim (result is none) == counted.is_empty()
+  claim if result is some(mean) {
+    mean.mistakes == counted.size
+      and mean.before == counted.sum(each => points(each.before)) / counted.size
+      and mean.after == counted.sum(each => points(each.after)) / counted.size
+  }
+
   scored = @mistakes.filter_map(each => if kind is none or kind == each.mistake.kind() {
     each.scores()
   } else {

@@ -18,6 +18,12 @@ pub type PairOutcome = hidden(Hidden) | accepted | unpaired
 
 // A recovery is none if that version accepts the edit.
 pub fn mistake_class(before: Recovery?, after: Recovery?) -> Class {
+  claim if before is some(was) and after is some(now) {
+    is_class_of(result, is_worse_in_a_measure(was, now), is_worse_in_a_measure(now, was))
+  } else {
+    is_class_of_edit(result, before is none, after is none)
+  }
+
   match (before, after) {
     (some(was), some(now)) => class_of(has_fallen(was, now), has_fallen(now, was))
     (some(_), none) => :newly_accepted
@@ -27,6 +33,14 @@ pub fn mistake_class(before: Recovery?, after: Recovery?) -> Class {
 }
 
 pub fn pair_class(before: PairOutcome, after: PairOutcome) -> Class {
+  claim if before == :unpaired or after == :unpaired {
+    result == :unpaired
+  } else if before is :hidden(was) and after is :hidden(now) {
+    is_class_of(result, is_newly_hidden(was, now), is_newly_hidden(now, was))
+  } else {
+    is_class_of_edit(result, before == :accepted, after == :accepted)
+  }
+
   match (before, after) {
     (:unpaired, _) | (_, :unpaired) => :unpaired
     (:hidden(was), :hidden(now)) => class_of(hides_another(was, now), hides_another(now, was))
@@ -63,4 +77,30 @@ fn exact_share(recovery: Recovery) -> (i128, i128) {
 fn hides_another(before: Hidden, after: Hidden) -> Bool {
   (after is :first | :both and before is :neither | :second)
     or (after is :second | :both and before is :neither | :first)
+}
+
+spec fn is_class_of(class: Class, fell: Bool, rose: Bool) -> Bool {
+  (class == :worse) == (fell and not rose)
+    and (class == :better) == (rose and not fell)
+    and (class == :mixed) == (fell and rose)
+    and (class == :same) == not (fell or rose)
+}
+
+spec fn is_class_of_edit(class: Class, was_accepted: Bool, is_accepted: Bool) -> Bool {
+  (class == :newly_accepted) == (is_accepted and not was_accepted)
+    and (class == :newly_rejected) == (was_accepted and not is_accepted)
+    and (class == :same) == (was_accepted and is_accepted)
+}
+
+// This goes by the share that's lost, where the code goes by the share that's kept.
+pub spec fn is_worse_in_a_measure(was: Recovery, now: Recovery) -> Bool {
+  now.distance > was.distance
+    or now.false_errors > was.false_errors
+    or (was.lost_nodes == 0 and now.lost_nodes > 0)
+    or now.lost_nodes * (was.kept_nodes + was.lost_nodes)
+      > was.lost_nodes * (now.kept_nodes + now.lost_nodes)
+}
+
+pub spec fn is_newly_hidden(was: Hidden, now: Hidden) -> Bool {
+  now != was and now != :neither and was != :both
 }
