@@ -144,10 +144,8 @@ pub fn Check.to_text<Token: Owned + Copy + Shown>(self, examples: Size = 5) -> T
 pub fn singles_in<Token: Owned + Copy>(
   baseline: Report<Token>,
 ) -> List<(Size, Mistake<Token>, Recovery?)> {
-  var all = List<(Size, Mistake<Token>, Recovery?)>()
-  for trial in baseline.trials { all.push((trial.input, trial.mistake, trial.recovery)) }
-  for accepted in baseline.accepted { all.push((accepted.input, accepted.mistake, none)) }
-  all
+  baseline.trials.map(trial => (trial.input, trial.mistake, some(trial.recovery)))
+    + baseline.accepted.map(accepted => (accepted.input, accepted.mistake, none))
 }
 
 pub fn pairs_in<Token: Owned + Copy>(baseline: Report<Token>) -> List<(Pair<Token>, PairOutcome)> {

@@ -16,6 +16,8 @@ import ./reports { record_mistake }
 import ./rules { adds_singles, always_answers, are_distant, covers, covers_pairs }
 import ./rules { has_true_pairs, has_true_singles, is_half, is_pair_reported, is_reported }
 import ./rules { is_subject, is_valid, leads_to, pair_leads_to, verdicts_are_borne_out }
+import ./rules { could_plant, could_plant_pair, has_true_outcomes, has_true_recoveries, mirrors }
+import ./rules { pair_comes_to }
 import ./scoring { lost_nodes, measure }
 import ./subjects { Subject, subject_of }
 
@@ -351,15 +353,42 @@ pub fn check<Token: Owned + Copy + Key, E>(
   baseline: Report<Token>,
   parse: fn([Token]) -> Parse fails E,
 ) -> Check<Token> fails E | Problem<Token> {
+  // Each of the baseline's mistakes and pairs is there once, and its new outcome is the parser's.
+  claim if succeeds { mirrors(result, baseline) }
+  claim if succeeds {
+    has_true_recoveries(result.mistakes, baseline.inputs, parse)
+      and has_true_outcomes(result.pairs, baseline.inputs, baseline.pair_slack, parse)
+  }
+
+  // It refuses an input that isn't valid, and refuses nothing needlessly.
+  claim if succeeds {
+    every tokens in baseline.inputs { is_valid(tokens, parse) }
+  }
+
+  claim if always_answers(parse) and (every tokens in baseline.inputs { is_valid(tokens, parse) }) {
+    succeeds
+  }
+
   valid = subjects_of(baseline.inputs, parse)
+  old_singles = singles_in(baseline)
   var singles = List<CheckedMistake<Token>>()
-  for (input, mistake, before) in singles_in(baseline) {
+  for done, (input, mistake, before) in old_singles {
+    invariant singles.size == done and has_true_recoveries(singles, baseline.inputs, parse)
+    invariant every at, each in singles {
+      (each.input, each.mistake, each.before) == old_singles[at]
+    }
+
     singles.push(check_mistake(valid[input], mistake, before, parse))
   }
 
   alone = Map.of(singles, each => ((each.input, each.mistake), each.after))
+  old_pairs = pairs_in(baseline)
   var pairs = List<CheckedPair<Token>>()
-  for (pair, before) in pairs_in(baseline) {
+  for done, (pair, before) in old_pairs {
+    invariant pairs.size == done
+      and has_true_outcomes(pairs, baseline.inputs, baseline.pair_slack, parse)
+    invariant every at, each in pairs { (each.pair, each.before) == old_pairs[at] }
+
     first = alone.get((pair.input, pair.first)) else panic("a pair's mistakes are in its report")
     second = alone.get((pair.input, pair.second)) else panic("a pair's mistakes are in its report")
     after = outcome_of(valid[pair.input], pair, first, second, baseline.pair_slack, parse)
@@ -369,12 +398,25 @@ pub fn check<Token: Owned + Copy + Key, E>(
   Check { inputs: baseline.inputs, mistakes: singles, pairs }
 }
 
-fn check_mistake<Token: Owned + Copy, E>(
+fn check_mistake<Token: Owned + Copy + Equal, E>(
   subject: Subject<Token>,
   mistake: Mistake<Token>,
   before: Recovery?,
   parse: fn([Token]) -> Parse fails E,
 ) -> CheckedMistake<Token> fails E | Problem<Token> {
+  claim if succeeds {
+    result.input == subject.input and result.mistake == mistake and result.before == before
+  }
+
+  claim if succeeds
+      and could_plant(mistake, subject.tokens)
+      and parse(subject.tokens) returns whole
+      and whole.nodes == subject.nodes {
+    leads_to(mistake, result.after, subject.tokens, parse)
+  }
+
+  claim if always_answers(parse) { succeeds }
+
   site = site_of(mistake, subject.tokens.size)
   parsed = subject.parse_broken([mistake], parse)
   after = measure(subject.nodes, site, parsed)
@@ -396,14 +438,28 @@ fn outcome_of<Token: Owned + Copy + Equal, E>(
   slack: Size,
   parse: fn([Token]) -> Parse fails E,
 ) -> PairOutcome fails E | Problem<Token> {
+  spec is_ready = could_plant_pair(pair, subject.tokens)
+    and leads_to(pair.first, first_alone, subject.tokens, parse)
+    and leads_to(pair.second, second_alone, subject.tokens, parse)
+
+  claim if succeeds and is_ready { pair_comes_to(pair, result, subject.tokens, slack, parse) }
+  claim if always_answers(parse) { succeeds }
+
   parsed = subject.parse_broken([pair.first, pair.second], parse)
   (some(one), some(other)) = (first_alone, second_alone) else return :unpaired
   first = half_of(subject, Trial { input: pair.input, mistake: pair.first, recovery: one }, parse)
   second =
     half_of(subject, Trial { input: pair.input, mistake: pair.second, recovery: other }, parse)
-  if judge(first, second, parsed.diagnostics, slack) is some(hidden) {
-    :hidden(hidden)
-  } else {
-    :accepted
+  verdict = judge(first, second, parsed.diagnostics, slack)
+
+  // These are the two halves that the pair's verdict is true of.
+  proof verdicts_are_borne_out(first, second, parsed.diagnostics, slack)
+  prove if is_ready { is_half(first, pair.first, subject.tokens, parse) }
+  prove if is_ready { is_half(second, pair.second, subject.tokens, parse) }
+  prove if is_ready { second.site.start - first.site.end >= 1 }
+  prove if is_ready {
+    pair_leads_to(pair, verdict, subject.tokens, Options { pair_gap: 1, pair_slack: slack }, parse)
   }
+
+  if verdict is some(hidden) { :hidden(hidden) } else { :accepted }
 }

@@ -1,4 +1,6 @@
-// What it means for a report to be true of a parser. The claims of `grade` are in these terms.
+// What it means for a report to be true of a parser. `grade` and `check` claim it in these terms.
+import ./checks { Check, CheckedMistake, CheckedPair }
+import ./classing { PairOutcome }
 import ./mistakes { Mistake, apply_all, site_of }
 import ./pairing { Half, Hidden, judge, position_without_pair }
 import ./parses { Diagnostic, Parse, is_inside }
@@ -266,5 +268,92 @@ pub spec fn covers_pairs<Token: Owned + Equal>(
 pub spec fn always_answers<Token: Owned, E>(parse: fn([Token]) -> Parse fails E) -> Bool {
   every tokens: List<Token> {
     parse(tokens) returns answer and is_inside(answer, tokens.size)
+  }
+}
+
+// Whether a check has each of the baseline's mistakes and pairs in turn, with what the baseline
+// says of it, and nothing else.
+pub spec fn mirrors<Token: Owned + Equal>(result: Check<Token>, baseline: Report<Token>) -> Bool {
+  identical(result.inputs, baseline.inputs)
+    and result.mistakes.size == baseline.trials.size + baseline.accepted.size
+    and result.pairs.size == baseline.pairs.size + baseline.accepted_pairs.size
+    and (every at, each in result.mistakes {
+      if at < baseline.trials.size {
+        spec trial = baseline.trials[at]
+        each.input == trial.input
+          and each.mistake == trial.mistake
+          and each.before == trial.recovery
+      } else {
+        spec accepted = baseline.accepted[at - baseline.trials.size]
+        each.input == accepted.input and each.mistake == accepted.mistake and each.before is none
+      }
+    })
+    and every at, each in result.pairs {
+      if at < baseline.pairs.size {
+        each.pair == baseline.pairs[at].pair and each.before == :hidden(baseline.pairs[at].hidden)
+      } else {
+        each.pair == baseline.accepted_pairs[at - baseline.pairs.size] and each.before == :accepted
+      }
+    }
+}
+
+// Whether `grade` could have planted this mistake.
+pub spec fn could_plant<Token: Owned + Equal>(mistake: Mistake<Token>, tokens: [Token]) -> Bool {
+  mistake.fits(tokens.size) and is_worth_planting(mistake, tokens)
+}
+
+pub spec fn could_plant_pair<Token: Owned + Equal>(pair: Pair<Token>, tokens: [Token]) -> Bool {
+  could_plant(pair.first, tokens)
+    and could_plant(pair.second, tokens)
+    and are_distant(pair.first, pair.second, 1)
+}
+
+// Whether a check gives a pair the outcome that grading it with this slack would.
+pub spec fn pair_comes_to<Token: Owned + Copy + Equal, E>(
+  pair: Pair<Token>,
+  outcome: PairOutcome,
+  tokens: [Token],
+  slack: Size,
+  parse: fn([Token]) -> Parse fails E,
+) -> Bool {
+  options = Options { pair_gap: 1, pair_slack: slack }
+  match outcome {
+    :hidden(hidden) => pair_leads_to(pair, hidden, tokens, options, parse)
+    :accepted => pair_leads_to(pair, none, tokens, options, parse)
+    :unpaired =>
+      leads_to(pair.first, none, tokens, parse) or leads_to(pair.second, none, tokens, parse)
+  }
+}
+
+// Whether each new recovery in a check is what planting its mistake leads to.
+pub spec fn has_true_recoveries<Token: Owned + Copy + Equal, E>(
+  mistakes: [CheckedMistake<Token>],
+  inputs: [List<Token>],
+  parse: fn([Token]) -> Parse fails E,
+) -> Bool {
+  every each in mistakes {
+    each.input < inputs.size
+      and if could_plant(each.mistake, inputs[each.input]) {
+        leads_to(each.mistake, each.after, inputs[each.input], parse)
+      } else {
+        true
+      }
+  }
+}
+
+// The same for each pair's new outcome.
+pub spec fn has_true_outcomes<Token: Owned + Copy + Equal, E>(
+  pairs: [CheckedPair<Token>],
+  inputs: [List<Token>],
+  slack: Size,
+  parse: fn([Token]) -> Parse fails E,
+) -> Bool {
+  every each in pairs {
+    each.pair.input < inputs.size
+      and if could_plant_pair(each.pair, inputs[each.pair.input]) {
+        pair_comes_to(each.pair, each.after, inputs[each.pair.input], slack, parse)
+      } else {
+        true
+      }
   }
 }
