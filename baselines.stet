@@ -5,6 +5,7 @@ import crc { crc64 }
 import json { Json, RawJson }
 import ./mistakes { Mistake, site_of }
 import ./reports { Accepted, Pair, PairTrial, Report, Trial }
+import ./rules { are_distant }
 
 const first_line = "parser recovery baseline 1"
 
@@ -104,6 +105,8 @@ BadBaseline is Shown {
 }
 
 pub fn report_from<Token: Owned + Copy + Key + Json>(text: Str) -> Report<Token> fails BadBaseline {
+  claim if succeeds { can_be_planted(result) }
+
   lines = text.trim_end().lines()
   if lines.first() != first_line { fail :not_a_baseline }
 
@@ -112,6 +115,11 @@ pub fn report_from<Token: Owned + Copy + Key + Json>(text: Str) -> Report<Token>
 
   var report = Report<Token> { inputs: [] }, tried = Set<(Size, Mistake<Token>)>()
   for at in 1..last {
+    invariant can_be_planted(report)
+    invariant every (input, mistake) in tried {
+      any trial in report.trials { trial.input == input and trial.mistake == mistake }
+    }
+
     number = at + 1
     line = line_from<Token>(lines[at]) catch error { fail :unreadable(number, "{error}") }
     match take line {
@@ -162,4 +170,28 @@ fn vet_pair<Token: Owned + Copy + Key>(
       and tried.has((pair.input, pair.second))) {
     fail :bad_pair(line)
   }
+}
+
+// Whether each mistake fits its input, and each pair is two of the trials, in order and apart.
+pub spec fn can_be_planted<Token: Owned + Equal>(report: Report<Token>) -> Bool {
+  (every trial in report.trials { is_in_range(trial.input, trial.mistake, report.inputs) })
+    and (every accepted in report.accepted {
+      is_in_range(accepted.input, accepted.mistake, report.inputs)
+    })
+    and (every trial in report.pairs { is_of_trials(trial.pair, report.trials) })
+    and every pair in report.accepted_pairs { is_of_trials(pair, report.trials) }
+}
+
+spec fn is_in_range<Token: Owned>(
+  input: Size,
+  mistake: Mistake<Token>,
+  inputs: [List<Token>],
+) -> Bool {
+  input < inputs.size and mistake.fits(inputs[input].size)
+}
+
+spec fn is_of_trials<Token: Owned + Equal>(pair: Pair<Token>, trials: [Trial<Token>]) -> Bool {
+  are_distant(pair.first, pair.second, 1)
+    and (any trial in trials { trial.input == pair.input and trial.mistake == pair.first })
+    and any trial in trials { trial.input == pair.input and trial.mistake == pair.second }
 }

@@ -2,8 +2,10 @@
 import ./classing { mistake_class }
 import ./mistakes { Mistake, apply_all, site_of }
 import ./pairing { position_without_pair }
-import ./parses { Node }
+import ./parses { Node, Parse }
 import ./planting { is_worth_planting }
+import ./recovery { Options, check, grade }
+import ./rules { could_plant, could_plant_pair, leads_to, pair_comes_to }
 import ./scoring { Recovery, fewer_is_better, lost_nodes, maps_to, share }
 
 // Outside the edit, a token of the broken input is mapped back to the place that it came from.
@@ -229,4 +231,37 @@ pub proof fn a_pair_changes_the_input(tokens: [Int], first: Mistake<Int>, second
   require site_of(first, tokens.size).end < second.at()
 
   claim apply_all([first, second], tokens).get(first.at()) != tokens.get(first.at())
+}
+
+// Whatever report `grade` gives, every new outcome in a check against it is true of the new parser.
+pub proof fn outcomes_are_the_new_parsers(
+  inputs: [List<Int>],
+  options: Options,
+  insertions: [Int]?,
+  old_parse: fn([Int]) -> Parse,
+  new_parse: fn([Int]) -> Parse,
+) {
+  claim if grade(inputs, options, insertions, old_parse) returns baseline
+      and check(baseline, new_parse) returns checked {
+    (every each in checked.mistakes {
+      leads_to(each.mistake, each.after, inputs[each.input], new_parse)
+    })
+      and every each in checked.pairs {
+        pair_comes_to(each.pair, each.after, inputs[each.pair.input], options.pair_slack, new_parse)
+      }
+  }
+}
+
+// A parser that's checked against its own report is the same in everything.
+pub proof fn own_baseline_is_the_same(
+  inputs: [List<Int>],
+  options: Options,
+  insertions: [Int]?,
+  parse: fn([Int]) -> Parse,
+) {
+  claim if grade(inputs, options, insertions, parse) returns baseline
+      and check(baseline, parse) returns checked {
+    (every each in checked.mistakes { each.before == each.after and each.class() == :same })
+      and every each in checked.pairs { each.before == each.after and each.class() == :same }
+  }
 }
