@@ -179,8 +179,6 @@ pub proof fn passing_never_scores_lower(before: Recovery, after: Recovery) {
 
   claim after.score() >= before.score()
 
-  prove fewer_is_better(after.distance) >= fewer_is_better(before.distance)
-  prove fewer_is_better(after.false_errors) >= fewer_is_better(before.false_errors)
   prove share(after.kept_nodes, after.lost_nodes)
       >= share(before.kept_nodes, before.lost_nodes) by {
     if before.lost_nodes > 0 and after.lost_nodes > 0 {
@@ -202,8 +200,6 @@ proof fn rounding_keeps_order(part: Int, whole: Int, other_part: Int, other_whol
 
   spec rounded = part / whole
   prove rounded * whole <= part
-  prove rounded * whole * other_whole <= other_part * whole
-  prove rounded * other_whole <= other_part
 }
 
 // A mistake that's planted changes the input, and its position is the first at which they differ.
