@@ -86,6 +86,23 @@ test "a parser that accepts everything has no scores, and nor has its baseline" 
   expect result.scores() is none and result.scores(:swap) is none
 }
 
+test "a check gives the parser just what grading gave it, even if that was a sample" {
+  var graded = Set<List<Text>>(), given = Set<List<Text>>()
+  options = Options { mistakes_per_kind: 5, pairs_per_input: 7, seed: 3 }
+  baseline = grade([entries(8), entries(9)], options, tokens => {
+    graded.add(tokens)
+    parse(tokens, :skip)
+  })
+
+  version = each(Version.all)
+  _ = check(baseline, tokens => {
+    given.add(tokens)
+    parse(tokens, version)
+  })
+
+  expect given == graded
+}
+
 // Leaves out its first few nodes whenever it complains.
 fn forgetful(tokens: [Text], count: Size) -> Parse {
   var output = parse(tokens, :skip)
