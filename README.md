@@ -146,8 +146,9 @@ worse  input 0  delete key at 0  » ; key ; key
 ```
 
 A check plants exactly the baseline's mistakes and pairs, and judges pairs with the slack that they
-were graded with. It refuses an invalid input or a stray position as `grade` does. Each mistake and
-pair gets one `Class`, and the check passes only if all are `:same` or `:better`.
+were graded with. It refuses an invalid input or a stray position as `grade` does. It takes about
+as long as grading did. Each mistake and pair gets one `Class`, and the check passes only if all are
+`:same` or `:better`.
 
 | Class | A mistake | A pair |
 |-|-|-|
@@ -155,8 +156,8 @@ pair gets one `Class`, and the check passes only if all are `:same` or `:better`
 | `:better` | A measure improved, and none fell back. | A mistake is newly seen, and none is newly hidden. |
 | `:worse` | A measure fell back, and none improved. | A mistake is newly hidden, and none is newly seen. |
 | `:mixed` | One fell back, and one improved. | One is newly hidden, and one newly seen. |
-| `:newly_accepted` | Only the baseline's parser complains. | The same, of the two together. |
-| `:newly_rejected` | Only the new parser complains. | The same, of the two together. |
+| `:newly_accepted` | Only the baseline's parser complains. | Only the baseline's parser complains of the two together. |
+| `:newly_rejected` | Only the new parser complains. | Only the new parser complains of the two together. |
 | `:unpaired` | | One of its mistakes no longer draws a complaint alone. This comes before the others. |
 
 The measures are the distance, the false errors and the share of nodes kept. Each version's share is
@@ -196,8 +197,9 @@ with a checksum, so don't edit or merge one by hand. Save it again.
 
 ## What's proved and what's tested
 The proofs cover calls that return, so they don't rule out a panic or a parser that never ends.
-Where tokens matter, they take them to be integers. Those about `grade` and `inspect` hold for any
-parser that edits nothing and uses no ports. rules.stet and proved.stet have the exact terms.
+Where tokens matter, they take them to be integers. Those about `grade`, `inspect` and `check` hold
+for any parser that edits nothing and uses no ports. rules.stet and proved.stet have the exact
+terms.
 
 **Proved of a report from `grade`**
 - Each trial's mistake changes its input and draws a complaint, and its recovery is measured from
@@ -234,19 +236,42 @@ parser that edits nothing and uses no ports. rules.stet and proved.stet have the
   tested.
 - `report.summary()` has the count and the mean score of all the trials.
 
+**Proved of a check**
+- It has each of the baseline's mistakes and pairs once, in order and with the baseline's outcome,
+  and nothing else.
+- Against a report from `grade`, each new outcome is what grading gives for that mistake or pair,
+  with the same slack. A pair is unpaired exactly if one of its mistakes is accepted alone.
+- Against its own report from `grade`, a parser is the same in everything. That a report survives
+  being saved and read back is only tested.
+- Each class is as in the table above, and the check passes exactly if all are same or better. So it
+  fails if any measure of any mistake fell back, or if one of a pair is newly hidden. A mistake
+  that passes never scores lower than it did.
+- `result.regressions()` has just the mistakes with a measure that fell back, largest fall in score
+  first. `result.scores()` has the means of just those that both versions complain of.
+- It refuses an input that isn't valid. If the inputs are valid, and the parser always answers with
+  positions inside its tokens, nothing is refused.
+- In a baseline that's been read, each mistake fits its input, and each pair is two of its trials,
+  in order and apart.
+
 **Only tested**
 - That a report has nothing twice, that it inserts no tokens but yours, and the order of its lists.
 - A sample's size, its fairness and the seed's effect. The function that draws one is proved to give
   no repeats, and to stop short only when there's no more to draw.
 - The options' defaults, the score's exact formula, the other averages, and the order of ties in a
   ranking.
-- Which `Problem` a refusal gives, and the text of a report.
+- Which `Problem` a refusal gives, and the text of a report or a check.
+- That a baseline reads back as the report that was saved, and that one which has lost anything is
+  refused. That rests on a 64-bit checksum, which is for accidents and won't stop a forgery.
+- A regression's `evidence`, the order of regressions that tie, and that a check refuses a stray
+  position in an unpaired pair.
+- The routine above, with this page's own code, and the same on 100,000 tokens (test/baseline.sh).
 - That a project whose parser has effects can add the package and prove its own claims, and that
   sampling 100,000 tokens takes one parse for each thing reported, and one more for each of a pair's
   mistakes that draws false errors alone (test/importer.sh).
 
-Trials and pairs are also compared with a slow, independent model, on generated inputs and an
-erratic parser. Samples are compared with whole reports, and rankings with a model of their own.
+Trials, pairs and checks are also compared with a slow, independent model, on generated inputs and
+an erratic parser. Samples are compared with whole reports, and rankings with a model of their own.
 
-**Checked at run time:** that a mistake given to `inspect` or `apply` fits the tokens, and any index
-or sum that the compiler couldn't prove safe. Those panic if they fail.
+**Checked at run time:** that a mistake given to `inspect` or `apply` fits the tokens, that a
+report which you built yourself for `check` has mistakes that fit and lists those of its pairs, and
+any index or sum that the compiler couldn't prove safe. Those panic if they fail.
