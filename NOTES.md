@@ -1,11 +1,9 @@
 # Notes
 
 ## Open questions about the spec
-- **Which are the "first three" diagnostics and lost nodes of an example?** We take the earliest in
-  the input, so that an example doesn't depend on the order in which a parser lists them. Those that
-  begin at the same position stay in the parser's order.
-- **May a baseline be edited by hand?** We say no. A lost digit or token can leave a line that still
-  reads, so a baseline ends with a checksum, and any edit or merge means saving it again.
+- **May reports with different `pair_slack`s be joined?** We say yes, since the inputs "don't all
+  suit the same options". One slack for all would fail a parser against its own baseline (rule 8),
+  so each input keeps the slack that it was graded with, in the report, its baseline and a check.
 
 ## Rules that must always hold
 1. An edit that my parser accepts without complaint is listed separately, and never scored.
@@ -20,6 +18,9 @@
 9. A mistake that's handled worse on any measure, or is newly hidden, is listed and fails the check,
    however much else improved.
 10. Every mistake and pair of the baseline is in the result exactly once, and nothing else is.
+11. Every mistake and pair of each report is in the joined one exactly once, with the same outcome
+    and on the same tokens, and nothing else is.
+12. Joining in stages gives the same report as joining all at once.
 
 ## Other rules
 - The complaint is the diagnostic nearest to the mistake. Every other is a false error, even one
@@ -56,9 +57,16 @@
 - A report's text escapes what can't be seen in a token, as in `\n`, `\u{1b}` and `\empty`, and
   doubles a backslash. Spaces are `\s` if the token begins or ends with one.
 - A baseline's order is its report's: trials, accepted edits, pairs and then accepted pairs.
+- A baseline that's been edited or merged by hand is refused, and has to be saved again.
 - A baseline still reads if its line ends became CR LF, or the blank space at its end changed.
 - A baseline is refused if a pair's mistakes aren't both among its trials, in order and apart.
 - A check plants an unpaired pair too, and refuses a stray position there, but gives it no verdict.
 - A fall in score is the difference of the two rounded scores, and a rise is a negative fall.
 - A kind has no scores in a check if it has no mistake that both versions complain of.
+- An example shows the diagnostics and lost nodes that are earliest in the input. Those that begin
+  at the same position stay in the parser's order.
 - A check's text leaves out a list that's empty. With no examples, each list has just its count.
+- A joined report's `pair_slack` is its first input's, so a report with no inputs has no say in it.
+  If none has inputs, it's the first that isn't the default, so that joining one gives that report.
+- A baseline only lists each input's slack if they differ. Versions from before joining refuse such
+  a baseline, and read any other.
