@@ -11,6 +11,7 @@ const first_line = "parser recovery baseline 1"
 
 type Line<Token: Owned> =
   | pair_slack(Size)
+  | input_slacks(List<Size>)
   | input(List<Token>)
   | trial(Trial<Token>)
   | accepted(Accepted<Token>)
@@ -35,6 +36,7 @@ fn converted<From: Owned, To: Owned, E>(
 ) -> Line<To> fails E {
   match line {
     :pair_slack(slack) => :pair_slack(slack)
+    :input_slacks(slacks) => :input_slacks(slacks)
     :input(tokens) => :input(tokens.map(token => convert(token)))
     :trial(Trial { input, mistake, recovery }) =>
       :trial(Trial { input, mistake: converted_mistake(mistake, convert), recovery })
@@ -68,6 +70,10 @@ fn converted_mistake<From: Owned, To: Owned, E>(
 
 pub fn baseline_text<Token: Owned + Copy + Json>(report: Report<Token>) -> Text {
   var lines: List<Text> = [first_line, line_text<Token>(:pair_slack(report.pair_slack))]
+  if not report.input_slacks.is_empty() {
+    lines.push(line_text<Token>(:input_slacks(report.input_slacks)))
+  }
+
   for tokens in report.inputs { lines.push(line_text<Token>(:input(tokens))) }
   for trial in report.trials { lines.push(line_text<Token>(:trial(trial))) }
   for accepted in report.accepted { lines.push(line_text<Token>(:accepted(accepted))) }
@@ -124,6 +130,7 @@ pub fn report_from<Token: Owned + Copy + Key + Json>(text: Str) -> Report<Token>
     line = line_from<Token>(lines[at]) catch error { fail :unreadable(number, "{error}") }
     match take line {
       :pair_slack(slack) => report.pair_slack = slack
+      :input_slacks(slacks) => report.input_slacks = slacks
       :input(tokens) => report.inputs.push(tokens)
       :trial(trial) => {
         if not fits(trial.input, trial.mistake, report.inputs) { fail :misfit(number) }

@@ -88,7 +88,10 @@ pub fn grade<Token: Owned + Copy + Key, E>(
     identical(result.inputs, inputs) and every tokens in inputs { is_valid(tokens, parse) }
   }
 
-  claim if succeeds { result.pair_slack == options.pair_slack }
+  claim if succeeds {
+    result.pair_slack == options.pair_slack and result.input_slacks.is_empty()
+  }
+
   claim if succeeds {
     has_true_singles(result, parse) and has_true_pairs(result, options, parse)
   }
@@ -357,7 +360,7 @@ pub fn check<Token: Owned + Copy + Key, E>(
   claim if succeeds { mirrors(result, baseline) }
   claim if succeeds {
     has_true_recoveries(result.mistakes, baseline.inputs, parse)
-      and has_true_outcomes(result.pairs, baseline.inputs, baseline.pair_slack, parse)
+      and has_true_outcomes(result.pairs, baseline, parse)
   }
 
   // It refuses an input that isn't valid, and refuses nothing needlessly.
@@ -385,13 +388,12 @@ pub fn check<Token: Owned + Copy + Key, E>(
   old_pairs = pairs_in(baseline)
   var pairs = List<CheckedPair<Token>>()
   for done, (pair, before) in old_pairs {
-    invariant pairs.size == done
-      and has_true_outcomes(pairs, baseline.inputs, baseline.pair_slack, parse)
+    invariant pairs.size == done and has_true_outcomes(pairs, baseline, parse)
     invariant every at, each in pairs { (each.pair, each.before) == old_pairs[at] }
 
     first = alone.get((pair.input, pair.first)) else panic("a pair's mistakes are in its report")
     second = alone.get((pair.input, pair.second)) else panic("a pair's mistakes are in its report")
-    after = outcome_of(valid[pair.input], pair, first, second, baseline.pair_slack, parse)
+    after = outcome_of(valid[pair.input], pair, first, second, baseline.slack_of(pair.input), parse)
     pairs.push(CheckedPair { pair, before, after })
   }
 

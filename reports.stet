@@ -28,7 +28,12 @@ pub data Report<Token: Owned> {
   pairs: List<PairTrial<Token>> = [],
   accepted_pairs: List<Pair<Token>> = [],  // These drew no complaint together.
   pair_slack: Size = default_slack,        // What the pairs were judged with.
+  // Each input's own slack, if they don't all have the same one. Otherwise this is empty.
+  input_slacks: List<Size> = [],
 }
+
+// The slack that this input's pairs were judged with.
+pub fn Report.slack_of(self, input: Size) -> Size { @input_slacks.get(input) else @pair_slack }
 
 // Sums up all the trials. Returns none if there are none, as when the parser accepts everything.
 pub fn Report.summary(self) -> Summary? {

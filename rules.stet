@@ -341,17 +341,23 @@ pub spec fn has_true_recoveries<Token: Owned + Copy + Equal, E>(
   }
 }
 
-// The same for each pair's new outcome.
+// The same for each pair's new outcome, with the slack that its input has in the baseline.
 pub spec fn has_true_outcomes<Token: Owned + Copy + Equal, E>(
   pairs: [CheckedPair<Token>],
-  inputs: [List<Token>],
-  slack: Size,
+  baseline: Report<Token>,
   parse: fn([Token]) -> Parse fails E,
 ) -> Bool {
   every each in pairs {
-    each.pair.input < inputs.size
-      and if could_plant_pair(each.pair, inputs[each.pair.input]) {
-        pair_comes_to(each.pair, each.after, inputs[each.pair.input], slack, parse)
+    spec input = each.pair.input
+    input < baseline.inputs.size
+      and if could_plant_pair(each.pair, baseline.inputs[input]) {
+        pair_comes_to(
+          each.pair,
+          each.after,
+          baseline.inputs[input],
+          baseline.slack_of(input),
+          parse,
+        )
       } else {
         true
       }

@@ -59,6 +59,15 @@ test "it still does if a checkout or an editor changed its line ends" {
   expect read_baseline<Text>(changed) == sample()
 }
 
+test "inputs with different slacks add one line, which is read back and can't be lost" {
+  report = Report { ..sample(), input_slacks: [10, 0] }
+  text = report.to_baseline()
+  line = `{"input_slacks":[10,0]}`
+  expect text == joined(sample_lines[..2] + [line] + sample_lines[2..10] + ["end 09c7cf20a96bbcbd"])
+  expect read_baseline<Text>(text) == report
+  expect read_baseline<Text>(text.replace("{line}\n", "")) fails :altered
+}
+
 // Grades a parser that complains of any change in size, and reads its baseline back.
 fn reads_back<Token: Owned + Copy + Key + Json>(tokens: List<Token>, message: Str = "") -> Bool {
   options = Options { mistakes_per_kind: 3, pair_gap: 1 }

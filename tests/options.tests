@@ -1,5 +1,5 @@
 // What each of grade's options does, and what happens when it's left out.
-import recovery { Diagnostic, Hidden, Mistake, Options, Parse, Report, grade }
+import recovery { Diagnostic, Hidden, Mistake, Options, Parse, Report, check, grade }
 import ./toys { inputs, quitting, skipping }
 
 const long_input = "abababababababababab"
@@ -104,6 +104,18 @@ test "by default, a complaint counts for one of a pair if it's up to 2 tokens aw
 test "a report keeps the slack that its pairs were judged with" {
   pair_slack = each(0, 2, 7)
   expect grade(inputs([long_input]), Options { pair_slack }, skipping).pair_slack == pair_slack
+}
+
+test "a check judges each input's pairs with that input's slack" {
+  twins = inputs([long_input, long_input])
+  strict = grade(twins, insertions: ['x'], tokens => lagging(tokens, 3))
+  loose = grade(twins, Options { pair_slack: 3 }, ['x'], tokens => lagging(tokens, 3))
+  expect strict.pairs != loose.pairs
+
+  pairs = strict.pairs.filter(trial => trial.pair.input == 0)
+    + loose.pairs.filter(trial => trial.pair.input == 1)
+  result = check(Report { ..strict, pairs, input_slacks: [2, 3] }, tokens => lagging(tokens, 3))
+  expect result.pairs.all(each => each.class() == :same)
 }
 
 test "the largest options overflow nothing" {
