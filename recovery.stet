@@ -7,6 +7,7 @@ import random { Rng }
 import ./baselines
 import ./checks { evidence_from, pairs_in, singles_in }
 import ./classing { mistake_class }
+import ./joining
 import ./mistakes { site_of }
 import ./pairing { Half, choose_pairs, default_slack, judge }
 import ./parses
@@ -344,6 +345,12 @@ pub fn inspect<Token: Owned + Copy, E>(
   Inspection { parsed, recovery, lost }
 }
 
+// Makes one report of several, with their inputs in turn and numbered from 0 throughout. Each input
+// keeps the slack that its pairs were judged with.
+pub fn join<Token: Owned + Copy>(reports: [Report<Token>]) -> Report<Token> {
+  joining.joined(reports)
+}
+
 // Reads back the report that `to_baseline` wrote.
 pub fn read_baseline<Token: Owned + Copy + Key + Json>(text: Str) -> Report<Token>
     fails BadBaseline {
@@ -351,7 +358,7 @@ pub fn read_baseline<Token: Owned + Copy + Key + Json>(text: Str) -> Report<Toke
 }
 
 // Plants the baseline's mistakes and pairs again, and compares what `parse` makes of each with what
-// the baseline says. The baseline is a report from `read_baseline` or from `grade`.
+// the baseline says. The baseline is a report from `read_baseline`, `grade` or `join`.
 pub fn check<Token: Owned + Copy + Key, E>(
   baseline: Report<Token>,
   parse: fn([Token]) -> Parse fails E,
