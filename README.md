@@ -68,7 +68,9 @@ demo/main.stet is a larger example, which compares two recovery strategies in on
 | `report.ranking()` | The kinds of mistake, worst first, each with its averages and its worst trial. |
 | `report.ranking_by_token()` | The same, with deleting `)` ranked apart from deleting `;`. |
 | `report.to_text(examples = 5)` | The report as text. In an excerpt, `»` marks the mistake. |
-| `report.to_baseline()` | The whole report as text to commit, with its inputs and its `pair_slack`. |
+| `report.to_baseline()` | The whole report as text to commit, with its inputs and the slack of each. |
+| `report.slack_of(input)` | The `pair_slack` that this input was graded with. |
+| `join(reports)` | One `Report` made from several, as shown below. |
 | `inspect(tokens, mistake, parse)` | One mistake's parse and recovery, and which nodes it cost. The mistake has to fit the tokens. |
 | `mistake.apply(tokens)` | The broken input. |
 
@@ -167,7 +169,7 @@ a label, and one more lost node counts even where the score can't show it.
 | Call or field | What it gives |
 |-|-|
 | `read_baseline<Token>(text)` | The `Report` that was saved. It fails with a `BadBaseline`, which says why, if the text isn't a baseline, has lost anything or has a mistake that doesn't fit. |
-| `check(baseline, parse)` | A `Check`. The baseline can also come straight from `grade`. |
+| `check(baseline, parse)` | A `Check`. The baseline can also come straight from `grade` or `join`. |
 | `result.passed()` | The verdict. |
 | `result.mistakes` | Each mistake, with its `class()` and its `Recovery` `before` and `after`. That's none where the edit is accepted. |
 | `result.pairs` | Each pair, with its `class()` and its outcomes `before` and `after`: `:hidden(which)`, `:accepted` or `:unpaired`. |
@@ -178,6 +180,27 @@ a label, and one more lost node counts even where the score can't show it.
 Saving and reading need a token that's `Json`. Texts, characters and integers already are. For a
 variant, write `import json { Json }` and `type Token is Json = key | semicolon`. A baseline ends
 with a checksum, so don't edit or merge one by hand. Save it again.
+
+## Joining reports
+If your inputs need different options, grade them separately, and `join` the reports. That gives you
+one ranking and one baseline. This also uses the `parse` from above.
+
+```stet
+import tools/recovery { Diagnostic, Node, Options, Parse, grade, join }
+
+fn entries(count: Size) -> List<Text> { "key ; ".repeat(count).words().map(word => Text(word)) }
+
+fn main() {
+  snippets = grade([entries(3), entries(8)], tokens => parse(tokens))
+  files = grade([entries(500)], Options { mistakes_per_kind: 25 }, tokens => parse(tokens))
+  Console.print(join([snippets, files]).to_text())
+}
+```
+
+The reports can come from `grade`, `read_baseline` or `join`. Their inputs follow each other, and are
+numbered from 0 throughout, so the file above is input 2. Every trial weighs the same, so a sampled
+input counts for as many trials as were drawn from it. Each input keeps its own `pair_slack`, and a
+check uses that.
 
 ## What's measured
 - **Distance** is the number of tokens between the edit and the nearest diagnostic, after mapping

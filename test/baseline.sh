@@ -1,6 +1,7 @@
 #!/bin/sh
 # Follows the README's routine in a new project, with the README's own code: saves a baseline, passes
 # a check, and then changes the parser and fails one. It does the same with 100,000 tokens.
+# Then it runs the README's join, and checks a parser against a long join that has two slacks.
 set -eu
 package=$PWD
 scratch=$(mktemp -d)
@@ -57,3 +58,22 @@ head -n "$(wc -l < shown)" printed | diff shown -
 sed -i.whole 100d parser.baseline
 exits_with 1 tmp/main
 printed 'part of it was lost or changed'
+
+{ block stet 3; echo; block stet 1 | sed -n '/^fn parse/,/^}/p'; } > src/main.stet
+exits_with 0 stet run src/main.stet
+printed '^all  *883  *167 '
+printed '^Distant pairs: 830$'
+
+sed -e 's/repeat(8)/repeat(50_000)/' -e 's/grade(inputs, tokens => parse(tokens))/joined(inputs)/' \
+  skipping > src/main.stet
+cat >> src/main.stet <<'STET'
+
+fn joined(inputs: [List<Text>]) -> recovery.Report<Text> {
+  recovery.join([Size(0), 5].map(pair_slack => {
+    options = recovery.Options { mistakes_per_kind: 25, pairs_per_input: 50, pair_slack }
+    grade(inputs, options, tokens => parse(tokens))
+  }))
+}
+STET
+stet build
+(cd long && exits_with 0 ../tmp/main save && exits_with 0 ../tmp/main && printed '^same  *200  *100$')
