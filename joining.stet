@@ -1,48 +1,72 @@
 // Joins reports that were graded separately.
+import ./join_rules { contents, first_chosen_slack, followed_by, has_tidy_slacks, in_turn }
+import ./join_rules { is_well_numbered, slacks_of }
 import ./pairing { default_slack }
 import ./reports { Accepted, Pair, PairTrial, Report, Trial }
 
 pub fn joined<Token: Owned + Copy>(reports: [Report<Token>]) -> Report<Token> {
-  slacks = reports.flat_map(report => slacks_in(report))
+  claim identical(contents(result), in_turn(reports))
+  claim slacks_of(result) == reports.flat_map(report => slacks_of(report))
+  claim every report in reports { is_well_numbered(contents(report)) }
+  claim has_tidy_slacks(result)
+  claim if result.inputs.is_empty() { result.pair_slack == first_chosen_slack(reports) }
+
+  var whole = Report<Token> { inputs: [] }, slacks = List<Size>()
+  for done, report in reports {
+    invariant identical(contents(whole), in_turn(reports[..done]))
+    invariant slacks == reports[..done].flat_map(each => slacks_of(each))
+    invariant every each in reports[..done] { is_well_numbered(contents(each)) }
+    invariant slacks.size == whole.inputs.size
+
+    append(edit whole, report)
+    slacks += slacks_in(report)
+  }
+
   pair_slack = slacks.first() else slack_without_inputs(reports)
   input_slacks: List<Size> = if slacks.all(slack => slack == pair_slack) { [] } else { slacks }
-
-  var whole = Report<Token> { inputs: [], pair_slack, input_slacks }
-  for report in reports { append(edit whole, report) }
-  whole
+  Report { ..whole, pair_slack, input_slacks }
 }
 
 fn slacks_in<Token: Owned>(report: Report<Token>) -> List<Size> {
+  claim result == slacks_of(report)
+
   List.filled_by(report.inputs.size, input => report.slack_of(input))
 }
 
 // No pair was judged with this slack, but joining one report has to give that report. The default
 // is passed over because it's what joining none gives, which mustn't change a later join.
 fn slack_without_inputs<Token: Owned>(reports: [Report<Token>]) -> Size {
+  claim result == first_chosen_slack(reports)
+
   reports.first_where(report => report.pair_slack != default_slack)?.pair_slack else default_slack
 }
 
 // Adds the report's inputs after the whole's, with all that was planted in them.
 fn append<Token: Owned + Copy>(edit whole: Report<Token>, report: Report<Token>) {
-  // Otherwise something could end up on another report's tokens.
-  require names_own_inputs(report)
+  claim identical(contents(whole), followed_by(contents(old whole), contents(report)))
+  claim is_well_numbered(contents(report))
 
-  start = whole.inputs.size
+  numbers = Numbers { start: whole.inputs.size, count: report.inputs.size }
   whole.inputs.extend(report.inputs)
-  whole.trials += report.trials.map(trial => Trial { ..trial, input: start + trial.input })
-  whole.accepted += report.accepted.map(each => Accepted { ..each, input: start + each.input })
-  whole.pairs += report.pairs.map(trial => PairTrial { ..trial, pair: moved(trial.pair, start) })
-  whole.accepted_pairs += report.accepted_pairs.map(pair => moved(pair, start))
+  whole.trials += report.trials.map(each => Trial { ..each, input: numbers.of_input(each.input) })
+  whole.accepted += report.accepted.map(each => Accepted {
+    ..each,
+    input: numbers.of_input(each.input),
+  })
+
+  whole.pairs += report.pairs.map(each => PairTrial { ..each, pair: numbers.applied_to(each.pair) })
+  whole.accepted_pairs += report.accepted_pairs.map(pair => numbers.applied_to(pair))
 }
 
-fn moved<Token: Owned + Copy>(pair: Pair<Token>, start: Size) -> Pair<Token> {
-  Pair { ..pair, input: start + pair.input }
+// The new numbers that one report's inputs get.
+data Numbers { start: Size, count: Size }
+
+fn Numbers.of_input(self, input: Size) -> Size {
+  require input < @count  // Any other would be given the next report's tokens.
+
+  @start + input
 }
 
-fn names_own_inputs<Token: Owned>(report: Report<Token>) -> Bool {
-  count = report.inputs.size
-  report.trials.all(trial => trial.input < count)
-    and report.accepted.all(accepted => accepted.input < count)
-    and report.pairs.all(trial => trial.pair.input < count)
-    and report.accepted_pairs.all(pair => pair.input < count)
+fn Numbers.applied_to<Token: Owned + Copy>(self, pair: Pair<Token>) -> Pair<Token> {
+  Pair { ..pair, input: @of_input(pair.input) }
 }
