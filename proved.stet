@@ -1,16 +1,16 @@
 // Laws that relate several functions. This file is only here for its proofs.
-import ./classing { mistake_class }
+import ./classing { PairOutcome, mistake_class }
 import ./join_rules {
   Contents, contents, first_chosen_slack, followed_by, has_tidy_slacks, in_turn,
 }
 import ./join_rules { are_below, is_well_numbered, shifted, slacks_of }
-import ./reports { Report }
+import ./reports { Pair, Report }
 import ./mistakes { Mistake, apply_all, site_of }
 import ./pairing { default_slack, position_without_pair }
 import ./parses { Node, Parse }
 import ./planting { is_worth_planting }
 import ./recovery { Options, check, grade, join }
-import ./rules { could_plant, could_plant_pair, leads_to, pair_comes_to }
+import ./rules { could_plant, could_plant_pair, has_true_singles, leads_to, pair_comes_to }
 import ./scoring { Recovery, fewer_is_better, lost_nodes, maps_to, share }
 
 // Outside the edit, a token of the broken input is mapped back to the place that it came from.
@@ -406,4 +406,107 @@ proof fn contents_settle_a_report(one: Report<Int>, other: Report<Int>) {
   require not one.inputs.is_empty() or one.pair_slack == other.pair_slack
 
   claim one == other
+}
+
+// Whether a report has just what the parser gives, with each input's pairs judged by its own slack.
+spec fn is_own(report: Report<Int>, parse: fn([Int]) -> Parse) -> Bool {
+  has_true_singles(report, parse)
+    and (every trial in report.pairs {
+      is_own_pair(trial.pair, :hidden(trial.hidden), report, parse)
+    })
+    and every pair in report.accepted_pairs { is_own_pair(pair, :accepted, report, parse) }
+}
+
+spec fn is_own_pair(
+  pair: Pair<Int>,
+  outcome: PairOutcome,
+  report: Report<Int>,
+  parse: fn([Int]) -> Parse,
+) -> Bool {
+  pair.input < report.inputs.size
+    and pair_comes_to(pair, outcome, report.inputs[pair.input], report.slack_of(pair.input), parse)
+}
+
+// The next three laws say that a parser is the same against any join of its own reports, whatever
+// options each was graded with. Joining two at a time is enough, since stages make no difference.
+pub proof fn a_graded_report_is_own(
+  inputs: [List<Int>],
+  options: Options,
+  insertions: [Int]?,
+  parse: fn([Int]) -> Parse,
+) {
+  claim if grade(inputs, options, insertions, parse) returns report {
+    is_own(report, parse) and has_tidy_slacks(report)
+  }
+}
+
+pub proof fn a_join_stays_own(first: Report<Int>, second: Report<Int>, parse: fn([Int]) -> Parse) {
+  require is_own(first, parse), is_own(second, parse)
+
+  claim if join([first, second]) returns whole { is_own(whole, parse) }
+
+  one_in_turn(first)
+  one_in_turn(second)
+  runs_add_up([first], [second])
+  if join([first, second]) returns whole {
+    prove identical(contents(whole), followed_by(contents(first), contents(second)))
+    prove slacks_of(whole) == slacks_of(first) + slacks_of(second)
+
+    prove every at, trial in whole.pairs {
+      is_own_pair(trial.pair, :hidden(trial.hidden), whole, parse)
+    } by {
+      if at < first.pairs.size {
+        stays_own(first.pairs[at].pair, trial.pair, :hidden(trial.hidden), first, whole, parse)
+      } else {
+        stays_own(
+          second.pairs[at - first.pairs.size].pair,
+          trial.pair,
+          :hidden(trial.hidden),
+          second,
+          whole,
+          parse,
+        )
+      }
+    }
+
+    prove every at, pair in whole.accepted_pairs { is_own_pair(pair, :accepted, whole, parse) } by {
+      if at < first.accepted_pairs.size {
+        stays_own(first.accepted_pairs[at], pair, :accepted, first, whole, parse)
+      } else {
+        stays_own(
+          second.accepted_pairs[at - first.accepted_pairs.size],
+          pair,
+          :accepted,
+          second,
+          whole,
+          parse,
+        )
+      }
+    }
+  }
+}
+
+// A pair's outcome depends on its input's tokens and slack, and not on their number.
+proof fn stays_own(
+  was: Pair<Int>,
+  now: Pair<Int>,
+  outcome: PairOutcome,
+  report: Report<Int>,
+  whole: Report<Int>,
+  parse: fn([Int]) -> Parse,
+) {
+  require is_own_pair(was, outcome, report, parse), now.first == was.first, now.second == was.second
+  require now.input < whole.inputs.size, whole.inputs[now.input] == report.inputs[was.input]
+  require slacks_of(whole)[now.input] == slacks_of(report)[was.input]
+
+  claim is_own_pair(now, outcome, whole, parse)
+}
+
+pub proof fn any_own_report_is_the_same(baseline: Report<Int>, parse: fn([Int]) -> Parse) {
+  require is_own(baseline, parse)
+
+  claim if check(baseline, parse) returns checked {
+    (every each in checked.mistakes { each.before == each.after and each.class() == :same })
+      and every each in checked.pairs { each.before == each.after and each.class() == :same }
+  }
 }
