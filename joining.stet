@@ -15,7 +15,6 @@ pub fn joined<Token: Owned + Copy>(reports: [Report<Token>]) -> Report<Token> {
   for done, report in reports {
     invariant identical(contents(whole), in_turn(reports[..done]))
     invariant slacks == reports[..done].flat_map(each => slacks_of(each))
-    invariant every each in reports[..done] { is_well_numbered(contents(each)) }
     invariant slacks.size == whole.inputs.size
 
     append(edit whole, report)

@@ -348,14 +348,10 @@ pub proof fn stages_make_no_difference(
   spec before = reports[..start]
   spec run = reports[start..end]
   spec after = reports[end..]
-  prove reports == before + run + after
   runs_add_up(before, run)
   runs_add_up(before + run, after)
-  runs_add_up(before, [stage])
   runs_add_up(before + [stage], after)
-  one_in_turn(stage)
   if join(staged) returns in_stages and join(reports) returns at_once {
-    prove identical(contents(in_stages), contents(at_once))
     prove slacks_of(in_stages) == slacks_of(at_once)
     contents_settle_a_report(in_stages, at_once)
   }
@@ -367,7 +363,6 @@ pub proof fn joining_one_gives_it(report: Report<Int>) {
 
   claim if join([report]) returns whole { whole == report }
 
-  one_in_turn(report)
   if join([report]) returns whole { contents_settle_a_report(whole, report) }
 }
 
@@ -388,7 +383,6 @@ proof fn runs_add_up(first: [Report<Int>], second: [Report<Int>]) {
   if second.last() is some(last) {
     spec earlier = second[..second.size - 1]
     runs_add_up(first, earlier)
-    prove (first + second)[..first.size + earlier.size] == first + earlier
     grouping_is_ignored(in_turn(first), in_turn(earlier), contents(last))
   }
 }
