@@ -197,10 +197,10 @@ fn main() {
 }
 ```
 
-The reports can come from `grade`, `read_baseline` or `join`. Their inputs follow each other, and are
-numbered from 0 throughout, so the file above is input 2. Every trial weighs the same, so a sampled
-input counts for as many trials as were drawn from it. Each input keeps its own `pair_slack`, and a
-check uses that.
+The reports can come from `grade`, `read_baseline` or `join`. Their inputs follow each other, and
+are numbered from 0 throughout, so the file above is input 2. Every trial weighs the same, so a
+sampled input only counts for the trials that were drawn from it. Each input keeps its own
+`pair_slack`, and a check uses that.
 
 ## What's measured
 - **Distance** is the number of tokens between the edit and the nearest diagnostic, after mapping
@@ -221,8 +221,8 @@ check uses that.
 ## What's proved and what's tested
 The proofs cover calls that return, so they don't rule out a panic or a parser that never ends.
 Where tokens matter, they take them to be integers. Those about `grade`, `inspect` and `check` hold
-for any parser that edits nothing and uses no ports. rules.stet and proved.stet have the exact
-terms.
+for any parser that edits nothing and uses no ports. rules.stet, join_rules.stet and proved.stet
+have the exact terms.
 
 **Proved of a report from `grade`**
 - Each trial's mistake changes its input and draws a complaint, and its recovery is measured from
@@ -276,6 +276,15 @@ terms.
 - In a baseline that's been read, each mistake fits its input, and each pair is two of its trials,
   in order and apart.
 
+**Proved of a join**
+- It has each report's inputs in turn, each with its own slack. It has each of their trials,
+  accepted edits, pairs and accepted pairs once, in that order, with the same outcome and on the
+  same tokens, and nothing else.
+- Joining any run of the reports first gives the same report as joining them all at once.
+- Joining just one report from `grade` or `join` gives that report.
+- Against any join of its own reports from `grade`, a parser is the same in everything, whatever
+  options each had. A check judges each pair with the slack of its input.
+
 **Only tested**
 - That a report has nothing twice, that it inserts no tokens but yours, and the order of its lists.
 - A sample's size, its fairness and the seed's effect. The function that draws one is proved to give
@@ -287,14 +296,19 @@ terms.
   refused. That rests on a 64-bit checksum, which is for accidents and won't stop a forgery.
 - A regression's `evidence`, the order of regressions that tie, and that a check refuses a stray
   position in an unpaired pair.
-- The routine above, with this page's own code, and the same on 100,000 tokens (test/baseline.sh).
+- That `join` returns for reports from `grade` and `read_baseline`, and that a saved report joins as
+  it did before it was saved.
+- The routine and the join above, with this page's own code, and the same on 100,000 tokens
+  (test/baseline.sh).
 - That a project whose parser has effects can add the package and prove its own claims, and that
   sampling 100,000 tokens takes one parse for each thing reported, and one more for each of a pair's
   mistakes that draws false errors alone (test/importer.sh).
 
-Trials, pairs and checks are also compared with a slow, independent model, on generated inputs and
-an erratic parser. Samples are compared with whole reports, and rankings with a model of their own.
+Trials, pairs, checks and joins are also compared with a slow, independent model, on generated
+inputs and an erratic parser. Samples are compared with whole reports, and rankings with a model of
+their own.
 
 **Checked at run time:** that a mistake given to `inspect` or `apply` fits the tokens, that a
-report which you built yourself for `check` has mistakes that fit and lists those of its pairs, and
-any index or sum that the compiler couldn't prove safe. Those panic if they fail.
+report which you built yourself for `check` has mistakes that fit and lists those of its pairs, that
+one for `join` names only inputs that it has, and any index or sum that the compiler couldn't prove
+safe. Those panic if they fail.
