@@ -227,30 +227,35 @@ have the exact terms.
 **Proved of a report from `grade`**
 - Each trial's mistake changes its input and draws a complaint, and its recovery is measured from
   what the parser returns for just that edit. Each accepted edit changes its input and draws none.
-- Unless you ask for a sample, every mistake that changes the token at its own position is reported,
-  with your insertions or else the tokens of all the inputs.
+- Unless you ask for a sample, every mistake is reported, apart from those that leave the same token
+  at their position, such as deleting the first of `( (`. That includes inserting each of your
+  `insertions`, or else each token of all the inputs.
 - With no limit on pairs, every two trials of an input that are far enough apart are paired.
 - A pair's mistakes each draw a complaint alone, and have at least `pair_gap` tokens between them.
-  It's listed as accepted exactly if they draw none together. Otherwise its verdict is that of the
-  rule above for what's hidden, and one complaint never counts for both.
-- If one mistake adds no diagnostic to those that the other draws alone, the verdict is never
-  `:neither`. If its complaint is still there, and the other doesn't draw it, it's never hidden.
-- The parser accepts every input, and nothing listed comes from an answer with a position
-  outside the tokens. If the inputs are valid, and the parser always answers with positions inside
-  its tokens, nothing is refused.
+  The pair is listed as accepted exactly if they draw none together.
+- Any other pair is judged by the rule above for what's hidden, and one complaint never counts for
+  both mistakes. A mistake is never hidden if the pair still draws its complaint, and the other
+  mistake doesn't draw that alone.
+- The two are never both called seen if one adds no diagnostic to those that the other draws alone.
+- The proofs about what's hidden count an extra copy of a diagnostic as a new one, which the rule
+  above doesn't. So a parser that just complains of every token after an error is credited with
+  seeing a later insertion. That's bug 1 in REVIEWS.md.
+- You only get a report if the parser accepts each input as it is, and nothing in it comes from an
+  answer with a position outside the tokens. If the inputs are valid, and the parser always answers
+  with positions inside its tokens, nothing is refused.
 
 **Proved of the measures**
 - Applying a mistake makes exactly the edit that it names.
 - Every token outside an edit, or outside both edits of a pair, is mapped back to where it came
   from. A single edit's shift adds nothing to a distance.
 - The complaint is the nearest diagnostic, or the earlier of two that are equally near. The distance
-  is its own, and all the others are false errors.
-- A node that overlaps the edit is never lost, and nor is one that only moved, if equal nodes each
-  have a copy. Any other is lost, unless it's beside an inserted token and took that in.
+  is measured to it, and all the other diagnostics are false errors.
+- A node that overlaps the edit is never lost. Nor is one that only moved, though two equal nodes
+  need two matches. Any other is lost, unless it just took in a token that was inserted beside it.
 - A score is 1000 exactly if the distance is 0 with no false errors and no lost nodes. With the same
   nodes at stake, a recovery that's no worse in any way never scores lower.
 - `inspect` measures a mistake as `grade` does, and lists just the nodes that it counts lost. It
-  refuses nothing needlessly either.
+  never refuses a valid input if the parser always answers with positions inside its tokens.
 
 **Proved of a ranking**
 - `report.ranking()` has one line for each kind that has trials, lowest score first. A line has the
@@ -266,9 +271,12 @@ have the exact terms.
   with the same slack. A pair is unpaired exactly if one of its mistakes is accepted alone.
 - Against its own report from `grade`, a parser is the same in everything. That a report survives
   being saved and read back is only tested.
-- Each class is as in the table above, and the check passes exactly if all are same or better. So it
-  fails if any measure of any mistake fell back, or if one of a pair is newly hidden. A mistake
-  that passes never scores lower than it did.
+- The check passes exactly if every class is same or better. It fails if any measure of any mistake
+  fell back, or if one of a pair is newly hidden. A mistake that passes never scores lower than it
+  did. But a share of nodes is of each version's own tree, so a parser that stops building its tree
+  can still pass.
+- The functions that choose a class follow the table above. That a check uses their answer for
+  what's newly accepted or newly rejected, and so fails, is only tested.
 - `result.regressions()` has just the mistakes with a measure that fell back, largest fall in score
   first. `result.scores()` has the means of just those that both versions complain of.
 - It refuses an input that isn't valid. If the inputs are valid, and the parser always answers with
