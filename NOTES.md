@@ -1,9 +1,7 @@
 # Notes
 
 ## Open questions about the spec
-- **May reports with different `pair_slack`s be joined?** We say yes, since the inputs "don't all
-  suit the same options". One slack for all would fail a parser against its own baseline (rule 8),
-  so each input keeps the slack that it was graded with, in the report, its baseline and a check.
+None.
 
 ## Rules that must always hold
 1. An edit that my parser accepts without complaint is listed separately, and never scored.
@@ -66,6 +64,8 @@
 - An example shows the diagnostics and lost nodes that are earliest in the input. Those that begin
   at the same position stay in the parser's order.
 - A check's text leaves out a list that's empty. With no examples, each list has just its count.
+- Reports with different `pair_slack`s may be joined. Each input keeps the slack that it was graded
+  with, in the report, its baseline and a check.
 - A joined report's `pair_slack` is its first input's, so a report with no inputs has no say in it.
   If none has inputs, it's the first that isn't the default, so that joining one gives that report.
 - A baseline only lists each input's slack if they differ. Versions from before joining refuse such
