@@ -42,6 +42,25 @@ test "a failed check shows what failed it, with the parser's words and what it l
     """
 }
 
+test "an example says so if its nodes are no longer at stake, and only then" {
+  result = checked(:bare, against: :stop)
+  deletion = result.mistakes.filter(each => each.mistake == :delete(4))
+  expect Check { ..result, mistakes: deletion }.to_text().lines().last_items(6) == [
+    "worse  input 0  delete key at 4  key ; key ; » ; key ; key",
+    "          score  distance  false errors  nodes kept",
+    "  before    761         0             0      2 of 7",
+    "  after    1000         0             0      0 of 0",
+    "  no node is at stake any more",
+    `  says "expected an entry" at 5`,
+  ]
+
+  // These have no node at stake in either version, or only in the new one.
+  no_tree = check(grade(inputs(["ab"]), skipping), babbling)
+  for other in [no_tree.to_text(examples: 99), checked(:stop, against: :bare).to_text()] {
+    expect other.contains("0 of 0") and not other.contains("at stake")
+  }
+}
+
 test "a check that passes has just its counts and its scores" {
   text = checked(:skip, against: :skip).to_text()
   expect text.starts_with("The check passed.\n\nclass ")

@@ -80,6 +80,29 @@ test "one that has become strict fails too, and is given only the baseline's pai
   expect result.scores()?.mistakes == 57 - 17
 }
 
+test "a parser that has lost its whole tree fails, though its score rises" {
+  result = checked(:bare, against: :stop)
+  expect not result.passed()
+  expect mistake_counts(result) == "9 same, 56 worse" and pair_counts(result) == "330 same"
+  expect result.scores() == Scores { mistakes: 57, before: 768, after: 909 }
+}
+
+test "so does one that's left with just a root" {
+  result = checked(:root, against: :stop)
+  expect not result.passed()
+  expect mistake_counts(result) == "11 same, 1 better, 53 worse"
+  expect found(result, :insert(0, ";")).class() == :better
+}
+
+test "a parser that never had a tree passes, and one that gains a tree is held to all of it" {
+  own = checked(:bare, against: :bare)
+  expect own.passed() and mistake_counts(own) == "65 same"
+  expect read_baseline<Text>(saved(:bare)).summary() is some(all) and all.survival is none
+
+  gained = checked(:stop, against: :bare)
+  expect not gained.passed() and mistake_counts(gained) == "23 same, 42 worse"
+}
+
 test "a parser that accepts everything has no scores, and nor has its baseline" {
   result = check(read_baseline<Text>(saved(:skip)), _ => Parse {})
   expect not result.passed() and result.regressions().is_empty()

@@ -1,11 +1,28 @@
 // The README's parser, which reads any number of "key ;", and some other versions of it.
 import recovery { Check, Diagnostic, Node, Options, Parse, check, grade, read_baseline }
 
-pub type Version = skip | renamed | stop | lenient
+pub type Version =
+  | skip
+  | renamed
+  | stop
+  | lenient
+  | bare  // Stops, and builds no nodes.
+  | root  // Stops, and builds one node over all its tokens.
 
 pub fn entries(count: Size) -> List<Text> { "key ; ".repeat(count).words().map(word => Text(word)) }
 
 pub fn parse(tokens: [Text], version: Version) -> Parse {
+  match version {
+    :skip | :renamed | :stop | :lenient => read_entries(tokens, version)
+    :bare => Parse { ..read_entries(tokens, :stop), nodes: [] }
+    :root => {
+      root = Node { label: "file", start: 0, end: tokens.size }
+      Parse { ..read_entries(tokens, :stop), nodes: [root] }
+    }
+  }
+}
+
+fn read_entries(tokens: [Text], version: Version) -> Parse {
   (label, message) = if version == :renamed {
     ("item", "no")
   } else {
