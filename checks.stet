@@ -61,6 +61,13 @@ pub fn Check.passed(self) -> Bool {
     not (any each in @mistakes { has_slipped(each) })
   }
 
+  // Nor does a tree that has gone.
+  claim if result {
+    every each in @mistakes {
+      has_nodes_at_stake(each.after) or not has_nodes_at_stake(each.before)
+    }
+  }
+
   claim if result {
     every each in @pairs {
       if each.before is :hidden(was) {
@@ -70,6 +77,10 @@ pub fn Check.passed(self) -> Bool {
   }
 
   @mistakes.all(each => each.class().passes) and @pairs.all(each => each.class().passes)
+}
+
+spec fn has_nodes_at_stake(recovery: Recovery?) -> Bool {
+  recovery is some(each) and (each.kept_nodes > 0 or each.lost_nodes > 0)
 }
 
 spec fn has_slipped<Token: Owned>(checked: CheckedMistake<Token>) -> Bool {
