@@ -19,6 +19,7 @@ None.
 11. Every mistake and pair of each report is in the joined one exactly once, with the same outcome
     and on the same tokens, and nothing else is.
 12. Joining in stages gives the same report as joining all at once.
+13. A check fails if a mistake that had nodes at stake has none any more.
 
 ## Other rules
 - The complaint is the diagnostic nearest to the mistake. Every other is a false error, even one

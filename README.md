@@ -166,6 +166,9 @@ The measures are the distance, the false errors and the share of nodes kept. Eac
 of its own tree, isn't rounded, and is whole if no node is at stake. So you can rename a message or
 a label, and one more lost node counts even where the score can't show it.
 
+But if a mistake had nodes at stake in the baseline and has none now, its share has fallen, whatever
+it was before and even if its score rises. A tree that only shrinks can still pass.
+
 | Call or field | What it gives |
 |-|-|
 | `read_baseline<Token>(text)` | The `Report` that was saved. It fails with a `BadBaseline`, which says why, if the text isn't a baseline, has lost anything or has a mistake that doesn't fit. |
@@ -272,9 +275,8 @@ have the exact terms.
 - Against its own report from `grade`, a parser is the same in everything. That a report survives
   being saved and read back is only tested.
 - The check passes exactly if every class is same or better. It fails if any measure of any mistake
-  fell back, or if one of a pair is newly hidden. A mistake that passes never scores lower than it
-  did. But a share of nodes is of each version's own tree, so a parser that stops building its tree
-  can still pass.
+  fell back, if a mistake that had nodes at stake has none any more, or if one of a pair is newly
+  hidden. A mistake that passes never scores lower than it did.
 - The functions that choose a class follow the table above. That a check uses their answer for
   what's newly accepted or newly rejected, and so fails, is only tested.
 - `result.regressions()` has just the mistakes with a measure that fell back, largest fall in score

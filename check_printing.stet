@@ -1,7 +1,7 @@
 // Lays a check out for a person to read.
 import unicode { format_table }
 import ./checks { Check, CheckedMistake, Evidence, Scores }
-import ./classing { Class, PairOutcome }
+import ./classing { Class, PairOutcome, has_lost_its_tree }
 import ./mistakes { Kind }
 import ./printing { excerpt, left_out, listing, located, visible }
 import ./scoring { Recovery, perfect_score }
@@ -81,8 +81,9 @@ fn regression_text<Token: Owned + Copy + Shown>(
     measures_row("after", after),
   ]
 
-  measures = format_table(rows, [:left, :right, :right, :right, :right])
-  details = measures + if checked.evidence is some(evidence) { evidence_text(evidence) } else { "" }
+  var details = format_table(rows, [:left, :right, :right, :right, :right])
+  if has_lost_its_tree(before, after) { details += "no node is at stake any more\n" }
+  if checked.evidence is some(evidence) { details += evidence_text(evidence) }
   heading + details.lines().map(line => "  {line}\n").join("")
 }
 
@@ -93,7 +94,7 @@ fn measures_row(version: Str, recovery: Recovery) -> List<Text> {
     "{recovery.score()}",
     "{recovery.distance}",
     "{recovery.false_errors}",
-    "{recovery.kept_nodes} of {recovery.kept_nodes + recovery.lost_nodes}",
+    "{recovery.kept_nodes} of {recovery.nodes_at_stake()}",
   ]
 }
 

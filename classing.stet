@@ -19,13 +19,20 @@ pub type PairOutcome = hidden(Hidden) | accepted | unpaired
 // A recovery is none if that version accepts the edit.
 pub fn mistake_class(before: Recovery?, after: Recovery?) -> Class {
   claim if before is some(was) and after is some(now) {
-    is_class_of(result, is_worse_in_a_measure(was, now), is_worse_in_a_measure(now, was))
+    is_class_of(result, is_worse_in_a_measure(was, now), is_better_in_a_measure(was, now))
   } else {
     is_class_of_edit(result, before is none, after is none)
   }
 
   match (before, after) {
-    (some(was), some(now)) => class_of(has_fallen(was, now), has_fallen(now, was))
+    (some(was), some(now)) => {
+      gains = [
+        was.distance - now.distance,
+        was.false_errors - now.false_errors,
+        share_gain(was, now),
+      ]
+      class_of(gains.any(gain => gain < 0), gains.any(gain => gain > 0))
+    }
     (some(_), none) => :newly_accepted
     (none, some(_)) => :newly_rejected
     (none, none) => :same
@@ -57,19 +64,24 @@ table class_of(fell: Bool, rose: Bool) -> Class {
   true  | true  => :mixed
 }
 
-// Whether any of the three measures is worse. The shares are cross-multiplied, since one node in a
-// long input is less than a score can show.
-fn has_fallen(before: Recovery, after: Recovery) -> Bool {
+// Returns 1 if the share of nodes kept rose, and -1 if it fell. The shares are cross-multiplied,
+// since one node in a long input is less than a score can show.
+fn share_gain(before: Recovery, after: Recovery) -> Int {
+  if has_lost_its_tree(before, after) { return -1 }
+
   (kept_before, all_before) = exact_share(before)
   (kept_after, all_after) = exact_share(after)
-  after.distance > before.distance
-    or after.false_errors > before.false_errors
-    or kept_after * all_before < kept_before * all_after
+  Int((kept_after * all_before - kept_before * all_after).sign())
+}
+
+// Whether a mistake had nodes at stake, and has none now.
+pub fn has_lost_its_tree(before: Recovery, after: Recovery) -> Bool {
+  before.nodes_at_stake() > 0 and after.nodes_at_stake() == 0
 }
 
 // The share of nodes kept, as a fraction. It's whole if none is at stake.
 fn exact_share(recovery: Recovery) -> (i128, i128) {
-  at_stake = recovery.kept_nodes + recovery.lost_nodes
+  at_stake = recovery.nodes_at_stake()
   if at_stake == 0 { (1, 1) } else { (recovery.kept_nodes, at_stake) }
 }
 
@@ -92,11 +104,26 @@ spec fn is_class_of_edit(class: Class, was_accepted: Bool, is_accepted: Bool) ->
     and (class == :same) == (was_accepted and is_accepted)
 }
 
-// This goes by the share that's lost, where the code goes by the share that's kept.
 pub spec fn is_worse_in_a_measure(was: Recovery, now: Recovery) -> Bool {
   now.distance > was.distance
     or now.false_errors > was.false_errors
-    or (was.lost_nodes == 0 and now.lost_nodes > 0)
+    or loses_more(was, now)
+    or (is_treeless(now) and not is_treeless(was))
+}
+
+spec fn is_better_in_a_measure(was: Recovery, now: Recovery) -> Bool {
+  now.distance < was.distance
+    or now.false_errors < was.false_errors
+    or (loses_more(now, was) and not is_treeless(now))
+}
+
+spec fn is_treeless(recovery: Recovery) -> Bool {
+  recovery.kept_nodes == 0 and recovery.lost_nodes == 0
+}
+
+// This goes by the share that's lost, where the code goes by the share that's kept.
+spec fn loses_more(was: Recovery, now: Recovery) -> Bool {
+  (was.lost_nodes == 0 and now.lost_nodes > 0)
     or now.lost_nodes * (was.kept_nodes + was.lost_nodes)
       > was.lost_nodes * (now.kept_nodes + now.lost_nodes)
 }

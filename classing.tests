@@ -21,10 +21,16 @@ test "a share is of the version's own tree" {
   expect mistake_class(recovery(0, 0, 9, 2), recovery(0, 0, 1, 1)) == :worse
 }
 
-test "a share is whole if no node is at stake" {
+test "a share was whole if no node was at stake" {
+  expect mistake_class(recovery(0, 0, 0, 0), recovery(0, 0, 0, 0)) == :same
   expect mistake_class(recovery(0, 0, 0, 0), recovery(0, 0, 7, 0)) == :same
   expect mistake_class(recovery(0, 0, 0, 0), recovery(0, 0, 7, 1)) == :worse
-  expect mistake_class(recovery(0, 0, 0, 1), recovery(0, 0, 0, 0)) == :better
+}
+
+test "a share has fallen if no node is at stake any more, whatever it was" {
+  before = each(recovery(1, 0, 0, 1), recovery(1, 0, 3, 4), recovery(1, 0, 7, 0))
+  expect mistake_class(before, recovery(1, 0, 0, 0)) == :worse
+  expect mistake_class(before, recovery(0, 0, 0, 0)) == :mixed
 }
 
 test "a share isn't rounded, however many nodes there are" {

@@ -14,6 +14,8 @@ pub data Recovery {
   lost_nodes: Size,
 }
 
+internal fn Recovery.nodes_at_stake(self) -> Int { @kept_nodes + @lost_nodes }
+
 // Gives equal weight to how near the complaint is, how few false errors there are and how much of
 // the structure was kept.
 pub fn Recovery.score(self) -> Score {

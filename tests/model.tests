@@ -316,7 +316,8 @@ fn model_share(recovery: Recovery) -> F64 {
 fn model_mistake_class(before: Recovery?, after: Recovery?) -> Class {
   (some(was), some(now)) =
     (before, after) else return edit_class(before is not none, after is not none)
-  gain = model_share(now) - model_share(was)
+  is_tree_gone = was.kept_nodes + was.lost_nodes > 0 and now.kept_nodes + now.lost_nodes == 0
+  gain = if is_tree_gone { -1.0 } else { model_share(now) - model_share(was) }
   model_class([
     (was.distance - now.distance).sign(),
     (was.false_errors - now.false_errors).sign(),
