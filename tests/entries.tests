@@ -8,6 +8,7 @@ pub type Version =
   | lenient
   | bare  // Stops, and builds no nodes.
   | root  // Stops, and builds one node over all its tokens.
+  | drop  // Skips, and leaves out its first node whenever it complains.
 
 pub fn entries(count: Size) -> List<Text> { "key ; ".repeat(count).words().map(word => Text(word)) }
 
@@ -18,6 +19,11 @@ pub fn parse(tokens: [Text], version: Version) -> Parse {
     :root => {
       root = Node { label: "file", start: 0, end: tokens.size }
       Parse { ..read_entries(tokens, :stop), nodes: [root] }
+    }
+    :drop => {
+      var output = read_entries(tokens, :skip)
+      if not (output.diagnostics.is_empty() or output.nodes.is_empty()) { output.nodes.remove(0) }
+      output
     }
   }
 }
