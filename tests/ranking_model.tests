@@ -93,3 +93,23 @@ test "rankings and summaries are those of the model" (drafts: Drafts) {
   expect report.ranking_by_token() == model_ranking(drafts, draft => filed_under(draft))
   expect report.summary() == if drafts.is_empty() { none } else { model_summary(drafts) }
 }
+
+// The overall summary, and then that of each line of both rankings.
+fn summaries(drafts: [Draft], growth_of: fn(Int) -> Int) -> List<Summary> {
+  var trials = drafts.map(draft => trial_of(draft))
+  for at, edit trial in trials {
+    trial.recovery.kept_nodes *= growth_of(at)
+    trial.recovery.lost_nodes *= growth_of(at)
+  }
+
+  report = Report { inputs: inputs(texts), trials }
+  overall = report.summary() else return []
+  [overall] + (report.ranking() + report.ranking_by_token()).map(standing => standing.summary)
+}
+
+test "a trial with a larger tree weighs no more in any summary" (
+  drafts: Drafts,
+  growth: [u16; 24],
+) {
+  expect summaries(drafts, at => 1 + Int(growth[at])) == summaries(drafts, _ => 1)
+}
