@@ -20,6 +20,7 @@ None.
     and on the same tokens, and nothing else is.
 12. Joining in stages gives the same report as joining all at once.
 13. A check fails if a mistake that had nodes at stake has none any more.
+14. Every trial with a node at stake weighs the same in "nodes kept".
 
 ## Other rules
 - The complaint is the diagnostic nearest to the mistake. Every other is a false error, even one

@@ -213,6 +213,8 @@ sampled input only counts for the trials that were drawn from it. Each input kee
 - **False errors** are all the other diagnostics.
 - **A node is kept** if the broken parse has one with the same label over the same original tokens,
   and is otherwise **lost**. A node that overlaps the edit is neither.
+- **Nodes kept,** in a summary or a ranking, is the mean of the trials' own unrounded shares, so each
+  trial weighs the same. Those with no node at stake are left out, and if all are, there's no figure.
 - **The score** runs from 0 to 1000. It's the mean of 1 / (1 + distance), 1 / (1 + false errors) and
   the share of nodes kept. One bad recovery in a long input loses only a small share of its nodes,
   so compare scores from the same inputs.

@@ -9,7 +9,8 @@ pub data Summary {
   score: Score,   // The mean, rounded down.
   mean_distance: F64,
   mean_false_errors: F64,
-  // The share of the nodes that were kept, from 0 to 1. It's none if all overlapped their mistake.
+  // The mean of the trials' shares of nodes kept, from 0 to 1. It leaves out those with no node at
+  // stake, and is none if that's all of them.
   survival: F64?,
 }
 
@@ -28,16 +29,26 @@ pub fn summarize<Token: Owned>(trials: [Trial<Token>]) -> Summary {
   claim result.perfect == trials.count(trial => trial.recovery.score() == perfect_score)
   claim result.score == mean_score(trials)
 
-  kept = trials.sum(trial => Int(trial.recovery.kept_nodes))
-  lost = trials.sum(trial => Int(trial.recovery.lost_nodes))
   Summary {
     trials: trials.size,
     perfect: trials.count(trial => trial.recovery.score() == perfect_score),
     score: trials.sum(trial => Int(trial.recovery.score())) / trials.size,
     mean_distance: ratio(trials.sum(trial => Int(trial.recovery.distance)), trials.size),
     mean_false_errors: ratio(trials.sum(trial => Int(trial.recovery.false_errors)), trials.size),
-    survival: if kept + lost == 0 { none } else { ratio(kept, kept + lost) },
+    survival: mean_share(trials),
   }
+}
+
+fn mean_share<Token: Owned>(trials: [Trial<Token>]) -> F64? {
+  var total = 0.0, counted = 0
+  for trial in trials {
+    at_stake = trial.recovery.nodes_at_stake()
+    if at_stake == 0 { continue }
+    total += ratio(trial.recovery.kept_nodes, at_stake)
+    counted += 1
+  }
+
+  if counted == 0 { none } else { total / F64(counted) }
 }
 
 fn ratio(part: Int, whole: Int) -> F64 { F64(part) / F64(whole) }

@@ -46,7 +46,7 @@ test "a standing has its kind's averages and its worst trial" {
     score: 722,
     mean_distance: 1.0 / 3.0,
     mean_false_errors: 1.0,
-    survival: 0.7,
+    survival: (1.0 + 0.75 + 0.0) / 3.0,
   }
 
   expect sample().ranking()[2].summary.survival is none

@@ -54,15 +54,16 @@ fn model_score(draft: Draft) -> Int {
 }
 
 fn model_summary(drafts: [Draft]) -> Summary {
-  at_stake = drafts.sum(each => each.kept + each.lost)
-  kept = F64(drafts.sum(each => each.kept))
+  shares = drafts
+    .filter(each => each.kept + each.lost > 0)
+    .map(each => F64(each.kept) / F64(each.kept + each.lost))
   Summary {
     trials: drafts.size,
     perfect: drafts.count(each => each.distance + each.false_errors + each.lost == 0),
     score: drafts.sum(each => model_score(each)) / drafts.size,
     mean_distance: F64(drafts.sum(each => each.distance)) / F64(drafts.size),
     mean_false_errors: F64(drafts.sum(each => each.false_errors)) / F64(drafts.size),
-    survival: if at_stake == 0 { none } else { kept / F64(at_stake) },
+    survival: if shares.is_empty() { none } else { shares.sum() / F64(shares.size) },
   }
 }
 

@@ -11,7 +11,7 @@ test "a report has its ranking, its worst cases, its pairs and its accepted edit
     insert      766       5        1      0.40          0.00       50.0%
     swap        833       3        1      0.33          0.00       50.0%
     truncate    833       2        0      1.00          0.00      100.0%
-    all         785      14        3      0.50          0.00       53.3%
+    all         785      14        3      0.50          0.00       54.2%
 
     Handled worst, by token
     mistake   score  worst case    broken input

@@ -55,10 +55,10 @@ test "each row has its own input's tokens, and every pair is counted" {
     Scores out of 1000, worst first
     kind      score  trials  perfect  distance  false errors  nodes kept
     swap        416       1        0      3.00          0.00        0.0%
-    insert      574       2        0      2.50          0.00       33.3%
+    insert      574       2        0      2.50          0.00       37.5%
     truncate    833       1        0      1.00          0.00           -
     delete     1000       1        1      0.00          0.00      100.0%
-    all         679       5        1      1.80          0.00       40.0%
+    all         679       5        1      1.80          0.00       43.8%
 
     Handled worst, by token
     mistake           score  worst case    broken input
