@@ -6,9 +6,11 @@ pub type Version =
   | renamed
   | stop
   | lenient
-  | bare  // Stops, and builds no nodes.
-  | root  // Stops, and builds one node over all its tokens.
-  | drop  // Skips, and leaves out its first node whenever it complains.
+  | bare   // Stops, and builds no nodes.
+  | root   // Stops, and builds one node over all its tokens.
+  | drop   // Skips, and leaves out its first node whenever it complains.
+  | flood  // Complains of every token from its first complaint on.
+  | pile   // Floods, but puts all its diagnostics at the end of the input.
 
 pub fn entries(count: Size) -> List<Text> { "key ; ".repeat(count).words().map(word => Text(word)) }
 
@@ -23,6 +25,18 @@ pub fn parse(tokens: [Text], version: Version) -> Parse {
     :drop => {
       var output = read_entries(tokens, :skip)
       if not (output.diagnostics.is_empty() or output.nodes.is_empty()) { output.nodes.remove(0) }
+      output
+    }
+    :flood | :pile => {
+      var output = read_entries(tokens, :stop)
+      first = output.diagnostics.pop() else return output
+      for at in first.at..tokens.size {
+        output.diagnostics.push(Diagnostic {
+          ..first,
+          at: if version == :pile { tokens.size } else { at },
+        })
+      }
+
       output
     }
   }

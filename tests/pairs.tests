@@ -1,5 +1,6 @@
-import recovery { Diagnostic, Hidden, Options, Pair, Parse, grade }
-import ./toys { inputs, quitting, skipping }
+import recovery { Diagnostic, Hidden, Mistake, Options, Pair, Parse, grade }
+import ./entries { Version, checked, entries, parse }
+import ./toys { inputs, quitting, skipping, unclosed }
 
 const long_input = "abababababababababab"
 
@@ -38,12 +39,12 @@ test "two mistakes that cancel out are listed separately, and aren't called hidd
 
 // Stops at its first complaint, and then says so at the end of the input.
 fn signing_off(tokens: [Char]) -> Parse {
-  var parse = quitting(tokens)
-  if not parse.diagnostics.is_empty() {
-    parse.diagnostics.push(Diagnostic { at: tokens.size, message: "gave up" })
+  var output = quitting(tokens)
+  if not output.diagnostics.is_empty() {
+    output.diagnostics.push(Diagnostic { at: tokens.size, message: "gave up" })
   }
 
-  parse
+  output
 }
 
 test "a false error that the first mistake draws anyway doesn't show that the second was seen" {
@@ -67,4 +68,28 @@ test "a mistake that's noticed late isn't hidden by one that the parser never re
   (y_at, hidden) = each((8, Hidden.first), (9, Hidden.second), (10, Hidden.second))
   pair = Pair<Char> { input: 0, first: :insert(0, 'x'), second: :insert(y_at, 'y') }
   expect report.pairs.first_where(trial => trial.pair == pair)?.hidden == hidden
+}
+
+test "a parser that complains of every token after an error hides the next, even an insertion" {
+  (version, hidden) = each((Version.flood, Hidden.second), (Version.skip, Hidden.neither))
+  pairs = grade([entries(8)], tokens => parse(tokens, version)).pairs
+  expect pairs.size == 330 and pairs.count(trial => trial.pair.second is :insert(_, _)) == 133
+  expect pairs.count(trial => trial.hidden == hidden) == 330
+}
+
+test "so one that stops is the same as it in every pair" {
+  expect checked(:stop, against: :flood).pairs.count(each => each.class() == :same) == 330
+}
+
+test "a parser that reports each of two unmatched brackets sees both" {
+  (first, second) = each([
+    (Mistake<Char>.delete(18), Mistake<Char>.delete(27)),
+    (:delete(18), :insert(28, '(')),
+    (:delete(0), :insert(28, ')')),
+  ])
+
+  report =
+    grade(inputs(["(xxxxxxxx(xxxxxxxx)xxxxxxxx)"]), Options { pairs_per_input: none }, unclosed)
+  pair = Pair { input: 0, first, second }
+  expect report.pairs.first_where(trial => trial.pair == pair)?.hidden == :neither
 }

@@ -25,3 +25,20 @@ pub fn quitting(tokens: [Char]) -> Parse {
   first = parse.diagnostics.first() else return parse
   Parse { diagnostics: [first], nodes: parse.nodes.filter(node => node.end <= first.at) }
 }
+
+// Only matches brackets, and complains at the end of the input of each one that's left open.
+pub fn unclosed(tokens: [Char]) -> Parse {
+  var parse = Parse {}, open = 0
+  for at, token in tokens {
+    if token == '(' {
+      open += 1
+    } else if token == ')' and open > 0 {
+      open -= 1
+    } else if token == ')' {
+      parse.diagnostics.push(Diagnostic { at, message: "unmatched )" })
+    }
+  }
+
+  parse.diagnostics.grow_by(open, Diagnostic { at: tokens.size, message: "unmatched (" })
+  parse
+}
