@@ -93,3 +93,41 @@ test "a parser that reports each of two unmatched brackets sees both" {
   pair = Pair { input: 0, first, second }
   expect report.pairs.first_where(trial => trial.pair == pair)?.hidden == :neither
 }
+
+type Little = Size where it <= 2
+type Digits = List<Little> where it.size <= 9
+
+// How a parser goes on once it has lost its way.
+data Rant { delay: Little, extra_messages: Little, has_opening: Bool, includes_end: Bool }
+
+// Stops reading where the tokens part from the valid ones. From a little later on, it says the same
+// of every token.
+fn ranting(tokens: [Little], valid: [Little], rant: Rant) -> Parse {
+  if tokens == valid { return Parse {} }
+
+  var agreed = 0, output = Parse {}
+  while agreed < tokens.size and valid.get(agreed) == tokens[agreed] { agreed += 1 }
+
+  start = min(agreed + rant.delay, tokens.size)
+  if rant.has_opening {
+    output.diagnostics.push(Diagnostic { at: start, message: "lost" })
+  }
+
+  for at in start..tokens.size + Int(rant.includes_end) {
+    for number in 0..=rant.extra_messages {
+      output.diagnostics.push(Diagnostic { at, message: "{number / 2}" })
+    }
+  }
+
+  output
+}
+
+test "a parser that has stopped reading never sees a later mistake, whatever it repeats" (
+  valid: Digits,
+  rant: Rant,
+  slack: Size,
+) {
+  options = Options { pairs_per_input: none, pair_gap: 4, pair_slack: slack }
+  report = grade([valid], options, tokens => ranting(tokens, valid, rant))
+  expect report.pairs.filter(trial => trial.hidden != :second) == []
+}
