@@ -42,8 +42,11 @@ None.
 - If every node overlaps the edit, that third of the score is given in full.
 - Of two diagnostics that are equally near, the earlier in the input is the complaint. Of two at
   the same position, it's the first listed, which only decides the message.
+- The two tokens nearest to an insertion are those on either side, or else the input's first or last
+  two. So one complaint beside an insertion never makes a repeat.
 - A mistake's own complaint may be one that the other of its pair draws too. It still counts if the
-  pair draws more diagnostics than the other does alone, or if nothing else counts for either.
+  pair draws more diagnostics than the other does alone, not counting repeats, or if nothing else
+  counts for either.
 - If a pair's only fitting complaint would do for either mistake, it goes to the nearer, or on a
   tie to the first.
 - Pairs don't affect scores or rankings. If single mistakes are sampled, pairs come from that sample.

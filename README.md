@@ -184,6 +184,10 @@ Saving and reading need a token that's `Json`. Texts, characters and integers al
 variant, write `import json { Json }` and `type Token is Json = key | semicolon`. A baseline ends
 with a checksum, so don't edit or merge one by hand. Save it again.
 
+A baseline from an earlier version of this package still reads, but it has that version's verdicts.
+A pair whose verdict has since been corrected may show as changed, and fail a check, until you save
+again.
+
 ## Joining reports
 If your inputs need different options, grade them separately, and `join` the reports. That gives you
 one ranking and one baseline. This also uses the `parse` from above.
@@ -219,9 +223,16 @@ sampled input only counts for the trials that were drawn from it. Each input kee
   the share of nodes kept. One bad recovery in a long input loses only a small share of its nodes,
   so compare scores from the same inputs.
 - **One of a pair is hidden** if it has no diagnostic of its own, either near it or near where its
-  complaint landed when it was planted alone. A diagnostic that the other mistake draws anyway, with
-  the same position and message, isn't its own. NOTES.md has the rule for a complaint that both
-  draw. Only mistakes that draw a complaint alone are paired.
+  complaint landed when it was planted alone. A diagnostic that the other mistake draws as often
+  anyway, with the same position and message, isn't its own. NOTES.md has the rule for a complaint
+  that both draw. Only mistakes that draw a complaint alone are paired.
+- **A repeat at an inserted token** isn't the insertion's own either. It's a repeat if the other
+  mistake alone draws that message, at least as often, at each of the two tokens nearest to the
+  insertion. So a parser that says the same of every token after an error hides the next mistake.
+  That's the only test, and it has limits. One more copy anywhere else is a new complaint, as it has
+  to be for two unclosed brackets at the end of the input. So is a message that differs at all. A
+  parser that never recovers can therefore still be credited with a second mistake, if it puts all
+  its diagnostics in one place, or its messages contain their position or their token.
 
 ## What's proved and what's tested
 The proofs cover calls that return, so they don't rule out a panic or a parser that never ends.
@@ -240,11 +251,8 @@ have the exact terms.
   The pair is listed as accepted exactly if they draw none together.
 - Any other pair is judged by the rule above for what's hidden, and one complaint never counts for
   both mistakes. A mistake is never hidden if the pair still draws its complaint, and the other
-  mistake doesn't draw that alone.
+  mistake alone doesn't draw that, nor the same message beside an inserted token.
 - The two are never both called seen if one adds no diagnostic to those that the other draws alone.
-- The proofs about what's hidden count an extra copy of a diagnostic as a new one, which the rule
-  above doesn't. So a parser that just complains of every token after an error is credited with
-  seeing a later insertion. That's bug 1 in REVIEWS.md.
 - You only get a report if the parser accepts each input as it is, and nothing in it comes from an
   answer with a position outside the tokens. If the inputs are valid, and the parser always answers
   with positions inside its tokens, nothing is refused.

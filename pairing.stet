@@ -89,39 +89,103 @@ pub type Hidden = neither | first | second | both
 // The diagnostics are its complaint and its false errors.
 pub data Half { site: Site, complaint: Diagnostic, diagnostics: List<Diagnostic> }
 
+// What a pair would draw even if one of its mistakes went unseen, at positions in the original.
+// That is all that the other draws alone, and its repeats at a token which this one inserts.
+data Anyway { alone: [Diagnostic], repeats: List<Diagnostic> }
+
+// Alone, the other mistake never meets an inserted token. But if it complains of the tokens around,
+// it's taken to complain of that one too. `diagnostics` are the pair's, and `moved` is where the
+// site begins in the pair's input.
+fn anyway_at(
+  site: Site,
+  moved: Int,
+  other: Half,
+  diagnostics: [Diagnostic],
+  input_size: Size,
+) -> Anyway {
+  claim result.alone == other.diagnostics
+  claim result.repeats
+    == diagnostics
+      .filter(each => each.at == moved and is_repeat(each, site, other, diagnostics, input_size))
+      .map(each => { Diagnostic { ..each, at: site.start } })
+
+  if site.start != site.end or input_size < 2 {
+    return Anyway { alone: other.diagnostics, repeats: [] }
+  }
+
+  left = max(0, min(site.start - 1, input_size - 2))
+  repeats = diagnostics
+    .filter(found => {
+      found.at == moved and [left, left + 1].all(at => {
+        diagnostics.count(each => each == found)
+          <= other.diagnostics.count(each => each.at == at and each.message == found.message)
+      })
+    })
+    .map(each => { Diagnostic { ..each, at: site.start } })
+
+  Anyway { alone: other.diagnostics, repeats }
+}
+
+// Whether the site is an insertion, and a pair says this no more often than its other mistake says
+// it alone at each of the two tokens nearest to the site.
+spec fn is_repeat(
+  found: Diagnostic,
+  site: Site,
+  other: Half,
+  diagnostics: [Diagnostic],
+  input_size: Int,
+) -> Bool {
+  (left, right) = if site.start == 0 {
+    (0, 1)
+  } else if site.start >= input_size {
+    (input_size - 2, input_size - 1)
+  } else {
+    (site.start - 1, site.start)
+  }
+
+  times = diagnostics.count(each => each == found)
+  site.start == site.end
+    and input_size >= 2
+    and times <= other.diagnostics.count(each => each.at == left and each.message == found.message)
+    and times <= other.diagnostics.count(each => each.at == right and each.message == found.message)
+}
+
 // Whether one of a pair's diagnostics can count for this mistake.
 fn Half.is_answered_by(
   self,
   found: Diagnostic,
-  other: Half,
+  anyway: Anyway,
   together: [Diagnostic],
   slack: Size,
 ) -> Bool {
-  claim result == answers(found, self, other, together, slack)
+  claim result == answers(found, self, anyway, together, slack)
 
   // Its own complaint counts, as long as it adds to what the other mistake draws.
-  if found == @complaint and together.size > other.diagnostics.size { return true }
+  if found == @complaint and together.size > anyway.alone.size + anyway.repeats.size { return true }
 
   // A parser may only be able to notice a mistake long after it, as with an unclosed bracket. So
   // the place where it did so before counts as well as the mistake's own.
   is_near = @site.distance_to(found.at) <= slack or (found.at - @complaint.at).abs() <= slack
 
   // What the other mistake draws anyway says nothing about this one.
-  is_near and together.count(each => each == found) > other.diagnostics.count(each => each == found)
+  is_near
+    and together.count(each => each == found)
+      > anyway.alone.count(each => each == found) + anyway.repeats.count(each => each == found)
 }
 
 spec fn answers(
   found: Diagnostic,
   half: Half,
-  other: Half,
+  anyway: Anyway,
   together: [Diagnostic],
   slack: Int,
 ) -> Bool {
-  if other.diagnostics.count(each => each == found) < together.count(each => each == found) {
+  expected = anyway.alone + anyway.repeats
+  if expected.count(each => each == found) < together.count(each => each == found) {
     half.site.start - slack <= found.at <= half.site.end + slack
       or half.complaint.at - slack <= found.at <= half.complaint.at + slack
   } else {
-    found == half.complaint and other.diagnostics.size < together.size
+    found == half.complaint and expected.size < together.size
   }
 }
 
@@ -132,13 +196,31 @@ pub fn position_without_pair(first: Site, second: Site, at: Int) -> Int {
 }
 
 // Judges the diagnostics for an input with both mistakes in it. Returns none if it was accepted.
-pub fn judge(first: Half, second: Half, diagnostics: [Diagnostic], slack: Size) -> Hidden? {
+pub fn judge(
+  first: Half,
+  second: Half,
+  diagnostics: [Diagnostic],
+  input_size: Size,
+  slack: Size,
+) -> Hidden? {
   spec together = diagnostics.map(each => {
     Diagnostic { ..each, at: position_without_pair(first.site, second.site, each.at) }
   })
 
+  spec shift = first.site.added - (first.site.end - first.site.start)
+
   claim (result is none) == diagnostics.is_empty()
-  claim if result is some(hidden) { is_fair(hidden, first, second, together, slack) }
+  claim if result is some(hidden) {
+    is_fair(
+      hidden,
+      first,
+      second,
+      anyway_at(first.site, first.site.start, second, diagnostics, input_size),
+      anyway_at(second.site, second.site.start + shift, first, diagnostics, input_size),
+      together,
+      slack,
+    )
+  }
 
   if diagnostics.is_empty() { return none }
 
@@ -146,7 +228,10 @@ pub fn judge(first: Half, second: Half, diagnostics: [Diagnostic], slack: Size) 
     Diagnostic { ..each, at: position_without_pair(first.site, second.site, each.at) }
   })
 
-  which_hidden(first, second, landed, slack)
+  moved = second.site.start - first.site.end + first.site.start + first.site.added
+  without_first = anyway_at(first.site, first.site.start, second, diagnostics, input_size)
+  without_second = anyway_at(second.site, moved, first, diagnostics, input_size)
+  which_hidden(first, second, without_first, without_second, landed, slack)
 }
 
 // Whether this is the right verdict on a pair's diagnostics, at their positions in the original.
@@ -154,6 +239,8 @@ spec fn is_fair(
   hidden: Hidden,
   first: Half,
   second: Half,
+  without_first: Anyway,
+  without_second: Anyway,
   together: [Diagnostic],
   slack: Int,
 ) -> Bool {
@@ -161,21 +248,22 @@ spec fn is_fair(
   are_both_seen = any i in 0..together.size {
     any j in 0..together.size {
       i != j
-        and answers(together[i], first, second, together, slack)
-        and answers(together[j], second, first, together, slack)
+        and answers(together[i], first, without_first, together, slack)
+        and answers(together[j], second, without_second, together, slack)
     }
   }
 
   is_either_seen = any each in together {
-    answers(each, first, second, together, slack) or answers(each, second, first, together, slack)
+    answers(each, first, without_first, together, slack)
+      or answers(each, second, without_second, together, slack)
   }
 
   if are_both_seen {
     hidden == :neither
   } else if is_either_seen {
     any each in together {
-      spec suits_first = answers(each, first, second, together, slack)
-      spec suits_second = answers(each, second, first, together, slack)
+      spec suits_first = answers(each, first, without_first, together, slack)
+      spec suits_second = answers(each, second, without_second, together, slack)
       hidden != :both and hidden == one_at_most(suits_first, suits_second, each.at, first, second)
     }
   } else {
@@ -206,18 +294,27 @@ spec fn one_at_most(
 spec fn gap_to(at: Int, half: Half) -> Int { max(0, max(half.site.start - at, at - half.site.end)) }
 
 // The diagnostics have their positions in the original.
-fn which_hidden(first: Half, second: Half, together: [Diagnostic], slack: Size) -> Hidden {
-  claim is_fair(result, first, second, together, slack)
+fn which_hidden(
+  first: Half,
+  second: Half,
+  without_first: Anyway,
+  without_second: Anyway,
+  together: [Diagnostic],
+  slack: Size,
+) -> Hidden {
+  claim is_fair(result, first, second, without_first, without_second, together, slack)
 
-  for_first = together.find_where(each => first.is_answered_by(each, second, together, slack))
-  for_second = together.find_where(each => second.is_answered_by(each, first, together, slack))
+  for_first =
+    together.find_where(each => first.is_answered_by(each, without_first, together, slack))
+  for_second =
+    together.find_where(each => second.is_answered_by(each, without_second, together, slack))
   match (for_first, for_second) {
     (none, some(_)) => :first
     (some(_), none) => :second
     (some(i), some(j)) => {
       has_another = i != j or together[i + 1..].any(each => {
-        first.is_answered_by(each, second, together, slack)
-          or second.is_answered_by(each, first, together, slack)
+        first.is_answered_by(each, without_first, together, slack)
+          or second.is_answered_by(each, without_second, together, slack)
       })
 
       if has_another { :neither } else { farther_from(together[i].at, first, second) }

@@ -241,10 +241,12 @@ fn grade_pairs<Token: Owned + Copy + Equal, E>(
     parsed = subject.parse_broken([pair.first, pair.second], parse)
     first = half_of(subject, trials[i], parse)
     second = half_of(subject, trials[j], parse)
-    verdict = judge(first, second, parsed.diagnostics, options.pair_slack)
+    verdict = judge(first, second, parsed.diagnostics, subject.tokens.size, options.pair_slack)
 
     // These are the two halves that the pair's verdict is true of.
-    proof verdicts_are_borne_out(first, second, parsed.diagnostics, options.pair_slack)
+    proof verdicts_are_borne_out(
+      first, second, parsed.diagnostics, subject.tokens.size, options.pair_slack,
+    )
     prove if is_ready { is_half(first, pair.first, subject.tokens, parse) }
     prove if is_ready { is_half(second, pair.second, subject.tokens, parse) }
     prove second.site.start - first.site.end >= options.pair_gap
@@ -459,10 +461,10 @@ fn outcome_of<Token: Owned + Copy + Equal, E>(
   first = half_of(subject, Trial { input: pair.input, mistake: pair.first, recovery: one }, parse)
   second =
     half_of(subject, Trial { input: pair.input, mistake: pair.second, recovery: other }, parse)
-  verdict = judge(first, second, parsed.diagnostics, slack)
+  verdict = judge(first, second, parsed.diagnostics, subject.tokens.size, slack)
 
   // These are the two halves that the pair's verdict is true of.
-  proof verdicts_are_borne_out(first, second, parsed.diagnostics, slack)
+  proof verdicts_are_borne_out(first, second, parsed.diagnostics, subject.tokens.size, slack)
   prove if is_ready { is_half(first, pair.first, subject.tokens, parse) }
   prove if is_ready { is_half(second, pair.second, subject.tokens, parse) }
   prove if is_ready { second.site.start - first.site.end >= 1 }

@@ -107,8 +107,8 @@ pub spec fn pair_leads_to<Token: Owned + Copy + Equal, E>(
         and apply_all([pair.first, pair.second], tokens) returns _
         and parse(apply_all([pair.first, pair.second], tokens)) returns answer
         and is_inside(answer, apply_all([pair.first, pair.second], tokens).size)
-        and judge(first, second, answer.diagnostics, options.pair_slack) returns _
-        and judge(first, second, answer.diagnostics, options.pair_slack) == hidden
+        and judge(first, second, answer.diagnostics, tokens.size, options.pair_slack) returns _
+        and judge(first, second, answer.diagnostics, tokens.size, options.pair_slack) == hidden
         and if hidden is some(verdict) {
           is_borne_out(verdict, first, second, answer.diagnostics)
         } else {
@@ -135,8 +135,8 @@ pub spec fn is_borne_out(
   // If a mistake adds nothing to what the other draws, they weren't both seen.
   (hidden != :neither or (adds_to(first, together) and adds_to(second, together)))
     // If its complaint is still there, and isn't down to the other, it wasn't hidden.
-    and (hidden is :neither | :second or not is_beyond(first.complaint, second, together))
-    and (hidden is :neither | :first or not is_beyond(second.complaint, first, together))
+    and (hidden is :neither | :second or not has_own_complaint(first, second, together))
+    and (hidden is :neither | :first or not has_own_complaint(second, first, together))
     // If either's complaint is still there, they weren't both hidden.
     and (hidden != :both or not (together.has(first.complaint) or together.has(second.complaint)))
 }
@@ -146,11 +146,12 @@ pub proof fn verdicts_are_borne_out(
   first: Half,
   second: Half,
   diagnostics: [Diagnostic],
+  input_size: Size,
   slack: Size,
 ) {
   claim if first.diagnostics.has(first.complaint)
       and second.diagnostics.has(second.complaint)
-      and judge(first, second, diagnostics, slack) returns verdict
+      and judge(first, second, diagnostics, input_size, slack) returns verdict
       and verdict is some(hidden) {
     is_borne_out(hidden, first, second, diagnostics)
   }
@@ -159,6 +160,16 @@ pub proof fn verdicts_are_borne_out(
 // Whether a pair draws anything that this one of its mistakes doesn't draw alone.
 spec fn adds_to(half: Half, together: [Diagnostic]) -> Bool {
   together.size > half.diagnostics.size or any each in together { is_beyond(each, half, together) }
+}
+
+// Whether a pair draws this mistake's complaint, and that can't be down to the other. At an
+// inserted token it could be, if the other draws the same message at a token beside it.
+spec fn has_own_complaint(half: Half, other: Half, together: [Diagnostic]) -> Bool {
+  at = half.complaint.at
+  is_beyond(half.complaint, other, together)
+    and not (half.site.start == at == half.site.end and any each in other.diagnostics {
+      each.message == half.complaint.message and at - 1 <= each.at <= at
+    })
 }
 
 // Whether a pair draws this diagnostic more often than one of its mistakes does alone.

@@ -31,6 +31,11 @@ fn erratic_parse(tokens: [Letter], valid: [List<Letter>], seed: u8) -> Parse {
     parse.diagnostics.push(Diagnostic { at: rng.below(tokens.size + 1) })
   }
 
+  // Half of the seeds also complain of each token in a run.
+  if seed % 2 == 1 {
+    for at in rng.below(tokens.size + 1)..tokens.size { parse.diagnostics.push(Diagnostic { at }) }
+  }
+
   parse
 }
 
@@ -142,6 +147,30 @@ fn complaints(
   parsed.diagnostics.map(each => next_origin(places, each.at, tokens.size))
 }
 
+// What the other mistake draws alone, and what it's taken to repeat at a token that this one
+// inserts.
+fn drawn_anyway(
+  tokens: [Letter],
+  pair: [Mistake<Letter>],
+  mistake: Mistake<Letter>,
+  parse: fn([Letter]) -> Parse,
+) -> List<Int> {
+  alone = complaints(tokens, pair.filter(each => each != mistake), parse)
+  :insert(start, _) = mistake else return alone
+
+  places = planted(tokens, pair)
+  said = parse(places.map(place => place.token)).diagnostics.filter(each => {
+    places.get(each.at) is some(place)
+      and place.origin is none
+      and next_origin(places, each.at, tokens.size) == start
+  })
+
+  nearest = List.filled_by(tokens.size, at => at).sorted_by(at => (2 * (at - start) + 1).abs())
+  is_repeat =
+    nearest.size >= 2 and nearest[..2].all(at => said.size <= alone.count(each => each == at))
+  if is_repeat { alone + said.map(_ => Int(start)) } else { alone }
+}
+
 // Crosses out one position for each that the other mistake draws alone, and keeps those that are
 // near this one. Its own complaint is kept too, if the pair draws more than the other does.
 fn answers(
@@ -174,13 +203,14 @@ fn model_hidden(
   parse: fn([Letter]) -> Parse,
 ) -> Hidden? {
   size = tokens.size
-  positions = complaints(tokens, [first.mistake, second.mistake], parse)
+  pair = [first.mistake, second.mistake]
+  positions = complaints(tokens, pair, parse)
   if positions.is_empty() { return none }
 
   var for_first =
-    answers(first, positions, complaints(tokens, [second.mistake], parse), size, slack)
+    answers(first, positions, drawn_anyway(tokens, pair, first.mistake, parse), size, slack)
   var for_second =
-    answers(second, positions, complaints(tokens, [first.mistake], parse), size, slack)
+    answers(second, positions, drawn_anyway(tokens, pair, second.mistake, parse), size, slack)
   for i, one in positions {
     for j, other in positions {
       if i != j and for_first.has(one) and for_second.has(other) { return :neither }
