@@ -13,19 +13,29 @@ rm -f src/*.tests
 cat > src/main.stet <<'STET'
 import tools/recovery { Diagnostic, Node, Options, Parse, check, grade }
 
-// Reads "key ;". After an error it skips a token, or complains of all the rest, in one of these ways.
-type Habit = skip | flood | pile
+// What a parser of "key ;" does at an error.
+type Habit =
+  | skip   // It complains, and skips the token.
+  | burst  // The same, but it complains thousands of times.
+  | flood  // It complains of that token and every later one.
+  | pile   // The same, but at the end of the input.
 
-fn parse(tokens: [Text], habit: Habit) -> Parse {
+fn parse(tokens: [Text], habit: Habit, is_numbered: Bool = false) -> Parse {
   var output = Parse {}, at = 0
   while at < tokens.size {
-    is_reading = habit == :skip or output.diagnostics.is_empty()
+    is_reading = habit is :skip | :burst or output.diagnostics.is_empty()
     if is_reading and tokens[at] == "key" and tokens.get(at + 1) == ";" {
       output.nodes.push(Node { label: "entry", start: at, end: at + 2 })
       at += 2
     } else {
       place = if habit == :pile { tokens.size } else { at }
-      output.diagnostics.push(Diagnostic { at: place, message: "expected an entry" })
+      copies = if habit == :burst { 3000 } else { 1 }
+      for _ in 0..copies {
+        var message: Text = "expected an entry"
+        if is_numbered { message += " {output.diagnostics.size}" }
+        output.diagnostics.push(Diagnostic { at: place, message })
+      }
+
       at += 1
     }
   }
@@ -53,21 +63,22 @@ fn input(text: Str) -> List<List<Text>> { [text.words().map(word => Text(word))]
 
 // Prints how many pairs were planted.
 fn main() {
-  [job, name, slack] = Env.args().map(each => "{each}") else panic("it takes three arguments")
+  [job, name, messages, slack] = Env.args().map(each => "{each}") else panic("bad arguments")
+  is_numbered = messages == "numbered"
   habit = Habit.from_name(name) else panic("no such habit")
   pair_slack = slack.to_int() else panic("the slack isn't a number")
   options = Options { mistakes_per_kind: 25, pair_slack }
   entries = input("key ; ".repeat(10_000))
   if job == "check" {
     baseline = grade(entries, options, tokens => parse(tokens, :skip))
-    Console.print("{check(baseline, tokens => parse(tokens, habit)).pairs.size}")
+    Console.print("{check(baseline, tokens => parse(tokens, habit, is_numbered)).pairs.size}")
     return
   }
 
   report = if job == "brackets" {
     grade(input("( ".repeat(12_500) + ") ".repeat(12_500)), options, unclosed)
   } else {
-    grade(entries, options, tokens => parse(tokens, habit))
+    grade(entries, options, tokens => parse(tokens, habit, is_numbered))
   }
 
   Console.print("{report.pairs.size + report.accepted_pairs.size}")
@@ -91,8 +102,13 @@ keeps_up() {
   [ "$took" -lt $((5 * usual)) ] || { echo "that's too slow"; exit 1; }
 }
 
-usual=$(time_of grade flood 2)
-keeps_up grade flood 1000000
-keeps_up grade pile 2
-keeps_up check pile 2
-keeps_up brackets skip 2
+for messages in numbered equal; do
+  usual=$(time_of grade flood $messages 2)
+  for habit in burst flood pile; do
+    for slack in 2 1000000; do keeps_up grade $habit $messages $slack; done
+  done
+
+  keeps_up check pile $messages 2
+done
+
+keeps_up brackets skip equal 2
