@@ -85,7 +85,8 @@ demo/main.stet is a larger example, which compares two recovery strategies in on
 Planting everything takes one parse for each position and each different token, so the time grows
 with the square of an input's length. With the demo's parser, 1,000 tokens take under a second, and
 4,000 take about 8 seconds. For long inputs, set `mistakes_per_kind`: at 100, an input of 100,000
-tokens takes about 3 seconds.
+tokens takes about 3 seconds. Judging a pair takes time in proportion to its diagnostics, wherever
+they are and whatever the slack.
 
 ## Failing a build when the parser slips
 This program uses the `parse` from above. If your package.stet has `limits` for it, add the line
@@ -323,6 +324,7 @@ have the exact terms.
 - That a project whose parser has effects can add the package and prove its own claims, and that
   sampling 100,000 tokens takes one parse for each thing reported, and one more for each of a pair's
   mistakes that draws false errors alone (test/importer.sh).
+- That pairs stay quick with a diagnostic for every token (test/many_diagnostics.sh).
 
 Trials, pairs, checks and joins are also compared with a slow, independent model, on generated
 inputs and an erratic parser. Samples are compared with whole reports, and rankings with a model of

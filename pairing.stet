@@ -3,6 +3,7 @@ import random { Rng }
 import ./mistakes { Site }
 import ./parses { Diagnostic }
 import ./sampling { draw }
+import ./tallies { Tally }
 
 // The fewest tokens between two mistakes. With none between them, they would be a single mistake.
 pub type Gap = Size where it >= 1
@@ -114,11 +115,13 @@ fn anyway_at(
   }
 
   left = max(0, min(site.start - 1, input_size - 2))
+  var said = Tally {}, around = Tally {}
+  said.add(diagnostics, 1, at => at == moved)
+  around.add(other.diagnostics, 1, at => at == left or at == left + 1)
   repeats = diagnostics
-    .filter(found => {
-      found.at == moved and [left, left + 1].all(at => {
-        diagnostics.count(each => each == found)
-          <= other.diagnostics.count(each => each.at == at and each.message == found.message)
+    .filter(each => {
+      each.at == moved and [left, left + 1].all(at => {
+        said.count_of(each) <= around.count_of(Diagnostic { ..each, at })
       })
     })
     .map(each => { Diagnostic { ..each, at: site.start } })
@@ -150,27 +153,28 @@ spec fn is_repeat(
     and times <= other.diagnostics.count(each => each.at == right and each.message == found.message)
 }
 
-// Whether one of a pair's diagnostics can count for this mistake.
-fn Half.is_answered_by(
-  self,
-  found: Diagnostic,
-  anyway: Anyway,
-  together: [Diagnostic],
-  slack: Size,
-) -> Bool {
-  claim result == answers(found, self, anyway, together, slack)
-
-  // Its own complaint counts, as long as it adds to what the other mistake draws.
-  if found == @complaint and together.size > anyway.alone.size + anyway.repeats.size { return true }
-
-  // A parser may only be able to notice a mistake long after it, as with an unclosed bracket. So
-  // the place where it did so before counts as well as the mistake's own.
-  is_near = @site.distance_to(found.at) <= slack or (found.at - @complaint.at).abs() <= slack
+// Says of each of a pair's diagnostics whether it can count for this mistake.
+fn Half.answers_among(self, together: [Diagnostic], anyway: Anyway, slack: Size) -> List<Bool> {
+  claim result.size == together.size
+  claim every at, each in together { result[at] == answers(each, self, anyway, together, slack) }
 
   // What the other mistake draws anyway says nothing about this one.
-  is_near
-    and together.count(each => each == found)
-      > anyway.alone.count(each => each == found) + anyway.repeats.count(each => each == found)
+  var surplus = Tally {}
+  surplus.add(together, 1, at => @is_near(at, slack))
+  surplus.add(anyway.alone, -1, at => @is_near(at, slack))
+  surplus.add(anyway.repeats, -1, at => @is_near(at, slack))
+
+  // Its own complaint counts, as long as it adds to what the other mistake draws.
+  adds_any = together.size > anyway.alone.size + anyway.repeats.size
+  together.map(each => {
+    @is_near(each.at, slack) and (surplus.count_of(each) > 0 or (adds_any and each == @complaint))
+  })
+}
+
+// A parser may only be able to notice a mistake long after it, as with an unclosed bracket. So the
+// place where it did so before counts as well as the mistake's own.
+fn Half.is_near(self, at: Int, slack: Size) -> Bool {
+  @site.distance_to(at) <= slack or (at - @complaint.at).abs() <= slack
 }
 
 spec fn answers(
@@ -304,19 +308,13 @@ fn which_hidden(
 ) -> Hidden {
   claim is_fair(result, first, second, without_first, without_second, together, slack)
 
-  for_first =
-    together.find_where(each => first.is_answered_by(each, without_first, together, slack))
-  for_second =
-    together.find_where(each => second.is_answered_by(each, without_second, together, slack))
-  match (for_first, for_second) {
+  for_first = first.answers_among(together, without_first, slack)
+  for_second = second.answers_among(together, without_second, slack)
+  match (for_first.find(true), for_second.find(true)) {
     (none, some(_)) => :first
     (some(_), none) => :second
     (some(i), some(j)) => {
-      has_another = i != j or together[i + 1..].any(each => {
-        first.is_answered_by(each, without_first, together, slack)
-          or second.is_answered_by(each, without_second, together, slack)
-      })
-
+      has_another = i != j or for_first[i + 1..].has(true) or for_second[i + 1..].has(true)
       if has_another { :neither } else { farther_from(together[i].at, first, second) }
     }
 
