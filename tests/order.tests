@@ -1,4 +1,5 @@
 // The order of a parser's diagnostics, and the wording of their messages, decide nothing.
+import random
 import recovery { Check, Diagnostic, Node, Options, Parse, check, grade }
 
 // Reads the demo's grammar, and carries on as if whatever is missing were there.
@@ -83,4 +84,41 @@ test "a parser passes against the report of its reversed self, and the other way
   baseline =
     grade([sum], Options { pairs_per_input: none }, tokens => assume(tokens, not is_reversed))
   expect same_counts(check(baseline, tokens => assume(tokens, is_reversed))) == counts
+}
+
+type Little = Size where it <= 2
+type Digits = List<Little> where it.size <= 6
+
+// Makes up diagnostics from the tokens alone, at so few places that many share one. `order` only
+// shuffles them, and `wording` only exchanges their messages.
+fn crowding(tokens: [Little], valid: [Little], seed: u8, order: u8, wording: Little) -> Parse {
+  if tokens == valid { return Parse {} }
+
+  var number = Int(seed)
+  for token in tokens { number = number * 4 + token + 1 }
+
+  var rng = random.new(number), diagnostics = List<Diagnostic>()
+  for _ in 0..rng.below(6) {
+    at = max(0, tokens.size - rng.below(3))
+    diagnostics.push(Diagnostic { at, message: "{(rng.below(3) + wording) % 3}" })
+  }
+
+  var shuffler = random.stream(number, order)
+  shuffler.shuffle(edit diagnostics)
+  Parse { diagnostics }
+}
+
+test "no shuffling or renaming of diagnostics changes a measure, a verdict or a class" (
+  valid: Digits,
+  seed: u8,
+  order: u8,
+  wording: Little,
+  slack: Little,
+) {
+  options = Options { pairs_per_input: none, pair_gap: 1, pair_slack: slack }
+  baseline = grade([valid], options, tokens => crowding(tokens, valid, seed, 0, 0))
+  result = check(baseline, tokens => crowding(tokens, valid, seed, order, wording))
+  expect result.pairs.filter(each => each.before != each.after) == []
+  expect same_counts(result) == (result.mistakes.size, result.pairs.size)
+  expect result.mistakes.all(each => each.before?.complaint.at == each.after?.complaint.at)
 }
