@@ -21,6 +21,7 @@ None.
 12. Joining in stages gives the same report as joining all at once.
 13. A check fails if a mistake that had nodes at stake has none any more.
 14. Every trial with a node at stake weighs the same in "nodes kept".
+15. Reordering my parser's diagnostics changes no measure, verdict or class.
 
 ## Other rules
 - The complaint is the diagnostic nearest to the mistake. Every other is a false error, even one
@@ -41,7 +42,7 @@ None.
 - Two equal nodes in the original need two matches. Extra nodes in a broken parse cost nothing.
 - If every node overlaps the edit, that third of the score is given in full.
 - Of two diagnostics that are equally near, the earlier in the input is the complaint. Of two at
-  the same position, it's the first listed, which only decides the message.
+  the same position, the first listed is shown, but in a pair either counts as the mistake's own.
 - The two tokens nearest to an insertion are those on either side, or else the input's first or last
   two. So one complaint beside an insertion never makes a repeat.
 - A mistake's own complaint may be one that the other of its pair draws too. It still counts if the

@@ -53,6 +53,8 @@ demo/main.stet is a larger example, which compares two recovery strategies in on
   without their source positions, since each different token is tried as an insertion.
 - **A position** is an index into the tokens that your function was just given, and their count
   means the end of the input. A node runs from `start` up to but not including `end`.
+- **The order of your diagnostics** only decides which messages are shown. Messages are only
+  compared with each other, so renaming them one for one changes no verdict.
 - **Your function** has to give the same answer for the same tokens. If it fails or panics, so does
   `grade`. `grade` also fails, with a `Problem`, if the function complains about an input that's
   meant to be valid, or returns a position outside its tokens.

@@ -87,8 +87,25 @@ spec fn counts_partners(
 pub type Hidden = neither | first | second | both
 
 // One mistake of a pair, and what it drew when it was planted alone, at positions in the original.
-// The diagnostics are its complaint and its false errors.
-pub data Half { site: Site, complaint: Diagnostic, diagnostics: List<Diagnostic> }
+pub data Half {
+  site: Site,
+  complaint_at: Int,
+  complaints: List<Diagnostic>,   // All that the parser said at that token. Any of them will do.
+  diagnostics: List<Diagnostic>,  // These include the complaints.
+}
+
+// Says of each of a pair's diagnostics whether it's one of this mistake's complaints.
+fn Half.complaints_in(self, together: [Diagnostic]) -> List<Bool> {
+  claim result.size == together.size
+  claim every at, each in together { result[at] == is_complaint(each, self) }
+
+  own = Set.of(@complaints)
+  together.map(each => each.at == @complaint_at and own.has(each))
+}
+
+pub spec fn is_complaint(found: Diagnostic, half: Half) -> Bool {
+  found.at == half.complaint_at and half.complaints.has(found)
+}
 
 // What a pair would draw even if one of its mistakes went unseen, at positions in the original.
 // That is all that the other draws alone, and its repeats at a token which this one inserts.
@@ -166,15 +183,17 @@ fn Half.answers_among(self, together: [Diagnostic], anyway: Anyway, slack: Size)
 
   // Its own complaint counts, as long as it adds to what the other mistake draws.
   adds_any = together.size > anyway.alone.size + anyway.repeats.size
-  together.map(each => {
-    @is_near(each.at, slack) and (surplus.count_of(each) > 0 or (adds_any and each == @complaint))
+  is_own = @complaints_in(together)
+  List.filled_by(together.size, at => {
+    (adds_any and is_own[at])
+      or (@is_near(together[at].at, slack) and surplus.count_of(together[at]) > 0)
   })
 }
 
 // A parser may only be able to notice a mistake long after it, as with an unclosed bracket. So the
 // place where it did so before counts as well as the mistake's own.
 fn Half.is_near(self, at: Int, slack: Size) -> Bool {
-  @site.distance_to(at) <= slack or (at - @complaint.at).abs() <= slack
+  @site.distance_to(at) <= slack or (at - @complaint_at).abs() <= slack
 }
 
 spec fn answers(
@@ -187,9 +206,9 @@ spec fn answers(
   expected = anyway.alone + anyway.repeats
   if expected.count(each => each == found) < together.count(each => each == found) {
     half.site.start - slack <= found.at <= half.site.end + slack
-      or half.complaint.at - slack <= found.at <= half.complaint.at + slack
+      or half.complaint_at - slack <= found.at <= half.complaint_at + slack
   } else {
-    found == half.complaint and expected.size < together.size
+    is_complaint(found, half) and expected.size < together.size
   }
 }
 
@@ -271,9 +290,9 @@ spec fn is_fair(
       hidden != :both and hidden == one_at_most(suits_first, suits_second, each.at, first, second)
     }
   } else {
-    has_first = together.has(first.complaint)
-    has_second = together.has(second.complaint)
-    hidden == one_at_most(has_first, has_second, first.complaint.at, first, second)
+    has_first = any each in together { is_complaint(each, first) }
+    has_second = any each in together { is_complaint(each, second) }
+    hidden == one_at_most(has_first, has_second, first.complaint_at, first, second)
   }
 }
 
@@ -320,11 +339,14 @@ fn which_hidden(
 
     // A complaint that's still there is one that both mistakes draw, as two unclosed brackets do.
     // That shows that one of them was seen.
-    (none, none) => match (together.has(first.complaint), together.has(second.complaint)) {
+    (none, none) => match (
+      first.complaints_in(together).has(true),
+      second.complaints_in(together).has(true),
+    ) {
       (false, false) => :both
       (false, true) => :first
       (true, false) => :second
-      (true, true) => farther_from(first.complaint.at, first, second)
+      (true, true) => farther_from(first.complaint_at, first, second)
     }
   }
 }

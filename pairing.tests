@@ -36,7 +36,13 @@ fn verdict(positions: [Int], alone: (Int, Int) = (6, 21), slack: Size = 0) -> Hi
 // A deletion that draws diagnostics at these positions when it's alone. The first is its complaint.
 fn deleted(start: Size, positions: [Int]) -> Half {
   diagnostics = positions.map(at => Diagnostic { at })
-  Half { site: Site { start, end: start + 1, added: 0 }, complaint: diagnostics[0], diagnostics }
+  half(Site { start, end: start + 1, added: 0 }, diagnostics)
+}
+
+fn half(site: Site, diagnostics: [Diagnostic]) -> Half {
+  complaint_at = diagnostics[0].at
+  complaints = diagnostics.filter(each => each.at == complaint_at)
+  Half { site, complaint_at, complaints, diagnostics }
 }
 
 expect verdict([]) is none
@@ -88,13 +94,8 @@ test "a complaint that both mistakes draw still counts for one, if the other get
 
 // Token 5 of 30 is deleted, and draws `alone`. Another is inserted, and draws `said` at itself.
 fn verdict_on_insertion(start: Size, alone: [Int], said: [Text]) -> Hidden? {
-  complaint = Diagnostic { at: start, message: said[0] }
-  inserted = Half {
-    site: Site { start, end: start, added: 1 },
-    complaint,
-    diagnostics: [complaint],
-  }
-
+  inserted =
+    half(Site { start, end: start, added: 1 }, [Diagnostic { at: start, message: said[0] }])
   diagnostics = alone.map(at => Diagnostic { at: if at < start { at - 1 } else { at } })
     + said.map(message => Diagnostic { at: start - 1, message })
 
@@ -119,17 +120,14 @@ test "another message at an inserted token is new, and so is one that's said mor
 
 test "the end of a one-token input doesn't stand in for a second token" {
   (before, after) = (Diagnostic { at: 0 }, Diagnostic { at: 1 })
-  first = Half {
-    site: Site { start: 0, end: 0, added: 1 },
-    complaint: before,
-    diagnostics: [before],
-  }
-
-  second = Half {
-    site: Site { start: 1, end: 1, added: 1 },
-    complaint: after,
-    diagnostics: [before, after],
-  }
-
+  first = half(Site { start: 0, end: 0, added: 1 }, [before])
+  second = half(Site { start: 1, end: 1, added: 1 }, [after, before])
   expect judge(first, second, [0, 1, 2].map(at => Diagnostic { at }), 1, 0) == :neither
+}
+
+test "any of the diagnostics at its complaint's token will do for a mistake" {
+  (one, other) = (Diagnostic { at: 30, message: "one" }, Diagnostic { at: 30, message: "other" })
+  first = half(Site { start: 5, end: 6, added: 0 }, each([one, other], [other, one]))
+  second = half(Site { start: 20, end: 21, added: 0 }, [Diagnostic { at: 21 }, one])
+  expect judge(first, second, [Diagnostic { ..one, at: 28 }], 30, 0) == :second
 }

@@ -19,7 +19,7 @@ import ./rules { has_true_pairs, has_true_singles, is_half, is_pair_reported, is
 import ./rules { is_subject, is_valid, leads_to, pair_leads_to, verdicts_are_borne_out }
 import ./rules { could_plant, could_plant_pair, has_true_outcomes, has_true_recoveries, mirrors }
 import ./rules { pair_comes_to }
-import ./scoring { lost_nodes, measure }
+import ./scoring { complaints_among, lost_nodes, measure }
 import ./subjects { Subject, subject_of }
 
 pub type Score = scoring.Score
@@ -286,7 +286,7 @@ fn half_of<Token: Owned + Copy + Equal, E>(
 ) -> Half fails E | Problem<Token> {
   claim if succeeds and leads_to(trial.mistake, trial.recovery, subject.tokens, parse) {
     is_half(result, trial.mistake, subject.tokens, parse)
-      and result.diagnostics.has(result.complaint)
+      and every each in result.complaints { result.diagnostics.has(each) }
   }
 
   claim if succeeds { result.site == site_of(trial.mistake, subject.tokens.size) }
@@ -294,13 +294,21 @@ fn half_of<Token: Owned + Copy + Equal, E>(
 
   site = site_of(trial.mistake, subject.tokens.size)
   complaint = trial.recovery.complaint
-  if trial.recovery.false_errors == 0 { return Half { site, complaint, diagnostics: [complaint] } }
+  if trial.recovery.false_errors == 0 {
+    return Half {
+      site,
+      complaint_at: complaint.at,
+      complaints: [complaint],
+      diagnostics: [complaint],
+    }
+  }
 
   parsed = subject.parse_broken([trial.mistake], parse)
   diagnostics =
     parsed.diagnostics.map(each => { Diagnostic { ..each, at: site.original_position(each.at) } })
 
-  Half { site, complaint, diagnostics }
+  complaints = complaints_among(parsed.diagnostics, site)
+  Half { site, complaint_at: complaint.at, complaints, diagnostics }
 }
 
 // A closer look at one mistake.

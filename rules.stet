@@ -2,12 +2,12 @@
 import ./checks { Check, CheckedMistake, CheckedPair }
 import ./classing { PairOutcome }
 import ./mistakes { Mistake, apply_all, site_of }
-import ./pairing { Half, Hidden, judge, position_without_pair }
+import ./pairing { Half, Hidden, is_complaint, judge, position_without_pair }
 import ./parses { Diagnostic, Parse, is_inside }
 import ./planting { is_plantable, is_worth_planting }
 import ./recovery { Options }
 import ./reports { Pair, Report }
-import ./scoring { Recovery, measure }
+import ./scoring { Recovery, is_nearest, measure }
 import ./subjects { Subject }
 
 // Whether the parser has no complaint about these tokens, and gives no position outside them.
@@ -66,8 +66,8 @@ pub spec fn has_true_singles<Token: Owned + Copy + Equal, E>(
     }
 }
 
-// Whether the mistake draws a complaint alone, and the half has its site, that complaint and all
-// the diagnostics that it draws.
+// Whether the mistake draws a complaint alone, and the half has its site, all the complaints that
+// tie with that one and all the diagnostics that it draws.
 pub spec fn is_half<Token: Owned + Copy + Equal, E>(
   half: Half,
   mistake: Mistake<Token>,
@@ -77,12 +77,18 @@ pub spec fn is_half<Token: Owned + Copy + Equal, E>(
   opaque
 
   (any recovery: Recovery {
-    leads_to(mistake, recovery, tokens, parse) and half.complaint == recovery.complaint
+    leads_to(mistake, recovery, tokens, parse) and half.complaint_at == recovery.complaint.at
   })
     and mistake.fits(tokens.size)
     and half.site == site_of(mistake, tokens.size)
     and apply_all([mistake], tokens) returns _
     and parse(apply_all([mistake], tokens)) returns answer
+    and half.complaints
+      == answer.diagnostics
+        .filter(each => is_nearest(each, answer.diagnostics, half.site))
+        .map(each => {
+          Diagnostic { ..each, at: half.site.original_position(each.at) }
+        })
     and half.diagnostics == answer.diagnostics.map(each => {
       Diagnostic { ..each, at: half.site.original_position(each.at) }
     })
@@ -138,7 +144,8 @@ pub spec fn is_borne_out(
     and (hidden is :neither | :second or not has_own_complaint(first, second, together))
     and (hidden is :neither | :first or not has_own_complaint(second, first, together))
     // If either's complaint is still there, they weren't both hidden.
-    and (hidden != :both or not (together.has(first.complaint) or together.has(second.complaint)))
+    and (hidden != :both
+      or not (any each in together { is_complaint(each, first) or is_complaint(each, second) }))
 }
 
 // The rule for judging never gives a verdict that isn't borne out.
@@ -149,8 +156,8 @@ pub proof fn verdicts_are_borne_out(
   input_size: Size,
   slack: Size,
 ) {
-  claim if first.diagnostics.has(first.complaint)
-      and second.diagnostics.has(second.complaint)
+  claim if (every each in first.complaints { first.diagnostics.has(each) })
+      and (every each in second.complaints { second.diagnostics.has(each) })
       and judge(first, second, diagnostics, input_size, slack) returns verdict
       and verdict is some(hidden) {
     is_borne_out(hidden, first, second, diagnostics)
@@ -165,11 +172,13 @@ spec fn adds_to(half: Half, together: [Diagnostic]) -> Bool {
 // Whether a pair draws this mistake's complaint, and that can't be down to the other. At an
 // inserted token it could be, if the other draws the same message at a token beside it.
 spec fn has_own_complaint(half: Half, other: Half, together: [Diagnostic]) -> Bool {
-  at = half.complaint.at
-  is_beyond(half.complaint, other, together)
-    and not (half.site.start == at == half.site.end and any each in other.diagnostics {
-      each.message == half.complaint.message and at - 1 <= each.at <= at
-    })
+  any found in together {
+    is_complaint(found, half)
+      and is_beyond(found, other, together)
+      and not (half.site.start == found.at == half.site.end and any each in other.diagnostics {
+        each.message == found.message and found.at - 1 <= each.at <= found.at
+      })
+  }
 }
 
 // Whether a pair draws this diagnostic more often than one of its mistakes does alone.

@@ -78,6 +78,27 @@ fn nearest_complaint(diagnostics: [Diagnostic], site: Site) -> Diagnostic? {
   Diagnostic { ..nearest, at: site.original_position(nearest.at) }
 }
 
+// The complaint and every other diagnostic at the same token, at their position in the original.
+// Only their order tells them apart, so nothing may depend on which of them a Recovery shows.
+pub fn complaints_among(diagnostics: [Diagnostic], site: Site) -> List<Diagnostic> {
+  claim result == diagnostics
+    .filter(each => is_nearest(each, diagnostics, site))
+    .map(each => { Diagnostic { ..each, at: site.original_position(each.at) } })
+
+  nearest = diagnostics.min_by(each => (distance_of(each, site), each.at)) else return []
+  diagnostics
+    .filter(each => each.at == nearest.at)
+    .map(each => { Diagnostic { ..each, at: site.original_position(each.at) } })
+}
+
+// Whether no other diagnostic is nearer to the site, and none that's as near is earlier.
+internal spec fn is_nearest(found: Diagnostic, diagnostics: [Diagnostic], site: Site) -> Bool {
+  every each in diagnostics {
+    distance_of(found, site) < distance_of(each, site)
+      or (distance_of(found, site) == distance_of(each, site) and found.at <= each.at)
+  }
+}
+
 fn distance_of(diagnostic: Diagnostic, site: Site) -> Int {
   site.distance_to(site.original_position(diagnostic.at))
 }

@@ -28,12 +28,14 @@ fn erratic_parse(tokens: [Letter], valid: [List<Letter>], seed: u8) -> Parse {
 
   if valid.any(each => each == tokens) { return parse }
   for _ in 0..rng.below(4) {
-    parse.diagnostics.push(Diagnostic { at: rng.below(tokens.size + 1) })
+    parse.diagnostics.push(Diagnostic { at: rng.below(tokens.size + 1), message: "{rng.below(2)}" })
   }
 
   // Half of the seeds also complain of each token in a run.
   if seed % 2 == 1 {
-    for at in rng.below(tokens.size + 1)..tokens.size { parse.diagnostics.push(Diagnostic { at }) }
+    for at in rng.below(tokens.size + 1)..tokens.size {
+      parse.diagnostics.push(Diagnostic { at, message: "0" })
+    }
   }
 
   parse
@@ -92,6 +94,27 @@ fn identity(node: Node, places: [Place], size: Int) -> (Text, List<Int>, Int) {
   (node.label, held, next_origin(places, node.start, size))
 }
 
+fn placed(diagnostics: [Diagnostic], places: [Place], size: Int) -> List<Diagnostic> {
+  diagnostics.map(each => {
+    Diagnostic { ..each, at: next_origin(places, each.at, size) }
+  })
+}
+
+// All that the parser says at the token that's nearest to the mistake, or the first of two.
+fn nearest_complaints(
+  tokens: [Letter],
+  mistake: Mistake<Letter>,
+  parse: fn([Letter]) -> Parse,
+) -> List<Diagnostic> {
+  places = planted(tokens, [mistake])
+  said = parse(places.map(place => place.token)).diagnostics
+  nearest = said.map(each => each.at).sorted().min_by(at => {
+    tokens_between(mistake, next_origin(places, at, tokens.size), tokens.size)
+  })
+
+  placed(said.filter(each => each.at == nearest), places, tokens.size)
+}
+
 fn model_recovery(
   tokens: [Letter],
   mistake: Mistake<Letter>,
@@ -100,8 +123,7 @@ fn model_recovery(
   size = tokens.size
   places = planted(tokens, [mistake])
   parsed = parse(places.map(place => place.token))
-  positions = parsed.diagnostics.map(each => next_origin(places, each.at, size)).sorted()
-  nearest = try positions.min_by(at => tokens_between(mistake, at, size))
+  complaint = try nearest_complaints(tokens, mistake, parse).first()
 
   var found = parsed.nodes.map(node => identity(node, places, size)), kept = 0, lost = 0
   for node in parse(tokens).nodes {
@@ -115,9 +137,9 @@ fn model_recovery(
   }
 
   Recovery {
-    complaint: Diagnostic { at: nearest },
-    distance: tokens_between(mistake, nearest, size),
-    false_errors: positions.size - 1,
+    complaint,
+    distance: tokens_between(mistake, complaint.at, size),
+    false_errors: parsed.diagnostics.size - 1,
     kept_nodes: kept,
     lost_nodes: lost,
   }
@@ -136,15 +158,14 @@ fn model_mistakes(tokens: [Letter]) -> List<Mistake<Letter>> {
   all.filter(each => planted(tokens, [each]).get(each.at())?.token != tokens.get(each.at()))
 }
 
-// Where in the original the parser complains, with these mistakes planted.
+// What the parser says with these mistakes planted, at positions in the original.
 fn complaints(
   tokens: [Letter],
   mistakes: [Mistake<Letter>],
   parse: fn([Letter]) -> Parse,
-) -> List<Int> {
+) -> List<Diagnostic> {
   places = planted(tokens, mistakes)
-  parsed = parse(places.map(place => place.token))
-  parsed.diagnostics.map(each => next_origin(places, each.at, tokens.size))
+  placed(parse(places.map(place => place.token)).diagnostics, places, tokens.size)
 }
 
 // What the other mistake draws alone, and what it's taken to repeat at a token that this one
@@ -154,7 +175,7 @@ fn drawn_anyway(
   pair: [Mistake<Letter>],
   mistake: Mistake<Letter>,
   parse: fn([Letter]) -> Parse,
-) -> List<Int> {
+) -> List<Diagnostic> {
   alone = complaints(tokens, pair.filter(each => each != mistake), parse)
   :insert(start, _) = mistake else return alone
 
@@ -166,32 +187,35 @@ fn drawn_anyway(
   })
 
   nearest = List.filled_by(tokens.size, at => at).sorted_by(at => (2 * (at - start) + 1).abs())
-  is_repeat =
-    nearest.size >= 2 and nearest[..2].all(at => said.size <= alone.count(each => each == at))
-  if is_repeat { alone + said.map(_ => Int(start)) } else { alone }
+  repeats = said.filter(found => {
+    times = said.count(each => each == found)
+    nearest.size >= 2
+      and nearest[..2].all(at => times <= alone.count(each => each == Diagnostic { ..found, at }))
+  })
+
+  alone + placed(repeats, places, tokens.size)
 }
 
-// Crosses out one position for each that the other mistake draws alone, and keeps those that are
-// near this one. Its own complaint is kept too, if the pair draws more than the other does.
+// Crosses out one diagnostic for each that the other mistake draws anyway, and keeps those that are
+// near this one. Its own complaints are kept too, if the pair draws more than the other does.
 fn answers(
   trial: Trial<Letter>,
-  together: [Int],
-  other_alone: [Int],
+  own: [Diagnostic],
+  together: [Diagnostic],
+  anyway: [Diagnostic],
   size: Int,
   slack: Int,
-) -> List<Int> {
+) -> List<Diagnostic> {
   var left = copy together
-  for at in other_alone {
-    if left.find(at) is some(index) { _ = left.remove(index) }
+  for each in anyway {
+    if left.find(each) is some(index) { _ = left.remove(index) }
   }
 
-  if together.size > other_alone.size {
-    left.append(together.filter(at => at == trial.recovery.complaint.at))
-  }
+  if together.size > anyway.size { left.append(together.filter(each => own.has(each))) }
 
-  left.filter(at => {
-    tokens_between(trial.mistake, at, size) <= slack
-      or (at - trial.recovery.complaint.at).abs() <= slack
+  left.filter(each => {
+    tokens_between(trial.mistake, each.at, size) <= slack
+      or (each.at - trial.recovery.complaint.at).abs() <= slack
   })
 }
 
@@ -204,25 +228,27 @@ fn model_hidden(
 ) -> Hidden? {
   size = tokens.size
   pair = [first.mistake, second.mistake]
-  positions = complaints(tokens, pair, parse)
-  if positions.is_empty() { return none }
+  together = complaints(tokens, pair, parse)
+  if together.is_empty() { return none }
 
-  var for_first =
-    answers(first, positions, drawn_anyway(tokens, pair, first.mistake, parse), size, slack)
-  var for_second =
-    answers(second, positions, drawn_anyway(tokens, pair, second.mistake, parse), size, slack)
-  for i, one in positions {
-    for j, other in positions {
+  first_own = nearest_complaints(tokens, first.mistake, parse)
+  second_own = nearest_complaints(tokens, second.mistake, parse)
+  without_first = drawn_anyway(tokens, pair, first.mistake, parse)
+  without_second = drawn_anyway(tokens, pair, second.mistake, parse)
+  var for_first = answers(first, first_own, together, without_first, size, slack)
+  var for_second = answers(second, second_own, together, without_second, size, slack)
+  for i, one in together {
+    for j, other in together {
       if i != j and for_first.has(one) and for_second.has(other) { return :neither }
     }
   }
 
   if for_first.is_empty() and for_second.is_empty() {
-    for_first = positions.filter(at => at == first.recovery.complaint.at)
-    for_second = positions.filter(at => at == second.recovery.complaint.at)
+    for_first = together.filter(each => first_own.has(each))
+    for_second = together.filter(each => second_own.has(each))
   }
 
-  at = for_first.first() else return if for_second.is_empty() { :both } else { :first }
+  at = for_first.first()?.at else return if for_second.is_empty() { :both } else { :first }
   is_nearer_first =
     tokens_between(first.mistake, at, size) <= tokens_between(second.mistake, at, size)
   if is_nearer_first or for_second.is_empty() { :second } else { :first }
@@ -429,7 +455,8 @@ test "a changed parser's mistakes are classed, listed and scored as the model do
     if checked.evidence is some(evidence) {
       said =
         complaints(tokens, [checked.mistake], each => changed_parse(each, inputs, seed, change))
-      expect evidence.diagnostics.map(each => each.at) == said.sorted().first_items(3)
+      expect evidence.diagnostics.map(each => each.at)
+        == said.map(each => each.at).sorted().first_items(3)
       expect evidence.lost.size == min(3, now.lost_nodes)
       listed.insert(listed.count(each => fall(each) >= fall(checked)), checked)
     }
