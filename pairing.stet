@@ -109,12 +109,12 @@ pub spec fn is_complaint(found: Diagnostic, half: Half) -> Bool {
 
 // What a pair would draw even if one of its mistakes went unseen, at positions in the original.
 // That is all that the other draws alone, and its repeats at a token which this one inserts.
-data Anyway { alone: [Diagnostic], repeats: List<Diagnostic> }
+internal data Anyway { alone: [Diagnostic], repeats: List<Diagnostic> }
 
 // Alone, the other mistake never meets an inserted token. But if it complains of the tokens around,
 // it's taken to complain of that one too. `diagnostics` are the pair's, and `moved` is where the
 // site begins in the pair's input.
-fn anyway_at(
+internal fn anyway_at(
   site: Site,
   moved: Int,
   other: Half,
@@ -127,19 +127,24 @@ fn anyway_at(
       .filter(each => each.at == moved and is_repeat(each, site, other, diagnostics, input_size))
       .map(each => { Diagnostic { ..each, at: site.start } })
 
+  claim if site.start <= input_size {
+    every each in result.repeats { may_be_repeat(each, site, other) }
+  }
+
   if site.start != site.end or input_size < 2 {
     return Anyway { alone: other.diagnostics, repeats: [] }
   }
 
   left = max(0, min(site.start - 1, input_size - 2))
+  right = left + 1
   var said = Tally {}, around = Tally {}
   said.add(diagnostics, 1, at => at == moved)
-  around.add(other.diagnostics, 1, at => at == left or at == left + 1)
+  around.add(other.diagnostics, 1, at => at == left or at == right)
   repeats = diagnostics
     .filter(each => {
-      each.at == moved and [left, left + 1].all(at => {
-        said.count_of(each) <= around.count_of(Diagnostic { ..each, at })
-      })
+      each.at == moved
+        and said.count_of(each) <= around.count_of(Diagnostic { ..each, at: left })
+        and said.count_of(each) <= around.count_of(Diagnostic { ..each, at: right })
     })
     .map(each => { Diagnostic { ..each, at: site.start } })
 
@@ -170,6 +175,13 @@ spec fn is_repeat(
     and times <= other.diagnostics.count(each => each.at == right and each.message == found.message)
 }
 
+// Whether this is at an insertion, and the other mistake draws its message at a token beside that.
+internal spec fn may_be_repeat(found: Diagnostic, site: Site, other: Half) -> Bool {
+  site.start == found.at == site.end and any each in other.diagnostics {
+    each.message == found.message and found.at - 1 <= each.at <= found.at
+  }
+}
+
 // Says of each of a pair's diagnostics whether it can count for this mistake.
 fn Half.answers_among(self, together: [Diagnostic], anyway: Anyway, slack: Size) -> List<Bool> {
   claim result.size == together.size
@@ -196,7 +208,7 @@ fn Half.is_near(self, at: Int, slack: Size) -> Bool {
   @site.distance_to(at) <= slack or (at - @complaint_at).abs() <= slack
 }
 
-spec fn answers(
+internal spec fn answers(
   found: Diagnostic,
   half: Half,
   anyway: Anyway,
@@ -258,7 +270,7 @@ pub fn judge(
 }
 
 // Whether this is the right verdict on a pair's diagnostics, at their positions in the original.
-spec fn is_fair(
+internal spec fn is_fair(
   hidden: Hidden,
   first: Half,
   second: Half,

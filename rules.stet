@@ -2,7 +2,8 @@
 import ./checks { Check, CheckedMistake, CheckedPair }
 import ./classing { PairOutcome }
 import ./mistakes { Mistake, apply_all, site_of }
-import ./pairing { Half, Hidden, is_complaint, judge, position_without_pair }
+import ./pairing { Anyway, Half, Hidden, answers, anyway_at, is_complaint, is_fair, judge }
+import ./pairing { may_be_repeat, position_without_pair }
 import ./parses { Diagnostic, Parse, is_inside }
 import ./planting { is_plantable, is_worth_planting }
 import ./recovery { Options }
@@ -156,11 +157,68 @@ pub proof fn verdicts_are_borne_out(
   input_size: Size,
   slack: Size,
 ) {
-  claim if (every each in first.complaints { first.diagnostics.has(each) })
+  claim if max(first.site.end, second.site.end) <= input_size
+      and (every each in first.complaints { first.diagnostics.has(each) })
       and (every each in second.complaints { second.diagnostics.has(each) })
       and judge(first, second, diagnostics, input_size, slack) returns verdict
       and verdict is some(hidden) {
     is_borne_out(hidden, first, second, diagnostics)
+  }
+
+  spec together = diagnostics.map(each => {
+    Diagnostic { ..each, at: position_without_pair(first.site, second.site, each.at) }
+  })
+
+  spec moved = second.site.start + first.site.added - (first.site.end - first.site.start)
+  if max(first.site.end, second.site.end) <= input_size
+      and (every each in first.complaints { first.diagnostics.has(each) })
+      and (every each in second.complaints { second.diagnostics.has(each) })
+      and judge(first, second, diagnostics, input_size, slack) returns verdict
+      and verdict is some(hidden) {
+    spec without_first = anyway_at(first.site, first.site.start, second, diagnostics, input_size)
+    spec without_second = anyway_at(second.site, moved, first, diagnostics, input_size)
+    prove is_fair(hidden, first, second, without_first, without_second, together, slack)
+    prove every found in together {
+      if is_own_complaint(found, first, second, together) {
+        answers(found, first, without_first, together, slack)
+          and (together.count(each => each == found) > 1
+            or not answers(found, second, without_second, together, slack))
+      }
+    } by {
+      own_complaint_answers(found, first, second, without_first, without_second, together, slack)
+    }
+
+    prove every found in together {
+      if is_own_complaint(found, second, first, together) {
+        answers(found, second, without_second, together, slack)
+          and (together.count(each => each == found) > 1
+            or not answers(found, first, without_first, together, slack))
+      }
+    } by {
+      own_complaint_answers(found, second, first, without_second, without_first, together, slack)
+    }
+  }
+}
+
+proof fn own_complaint_answers(
+  found: Diagnostic,
+  half: Half,
+  other: Half,
+  without_half: Anyway,
+  without_other: Anyway,
+  together: [Diagnostic],
+  slack: Int,
+) {
+  require slack >= 0
+  require without_half.alone == other.diagnostics, without_other.alone == half.diagnostics
+  require every each in without_half.repeats { may_be_repeat(each, half.site, other) }
+  require every each in half.complaints { half.diagnostics.has(each) }
+  require every each in other.complaints { other.diagnostics.has(each) }
+
+  claim if is_own_complaint(found, half, other, together) {
+    answers(found, half, without_half, together, slack)
+      and (together.count(each => each == found) > 1
+        or not answers(found, other, without_other, together, slack))
   }
 }
 
@@ -169,16 +227,20 @@ spec fn adds_to(half: Half, together: [Diagnostic]) -> Bool {
   together.size > half.diagnostics.size or any each in together { is_beyond(each, half, together) }
 }
 
-// Whether a pair draws this mistake's complaint, and that can't be down to the other. At an
-// inserted token it could be, if the other draws the same message at a token beside it.
+// Whether a pair draws this mistake's complaint, and that can't be down to the other.
 spec fn has_own_complaint(half: Half, other: Half, together: [Diagnostic]) -> Bool {
-  any found in together {
-    is_complaint(found, half)
-      and is_beyond(found, other, together)
-      and not (half.site.start == found.at == half.site.end and any each in other.diagnostics {
-        each.message == found.message and found.at - 1 <= each.at <= found.at
-      })
-  }
+  any each in together { is_own_complaint(each, half, other, together) }
+}
+
+spec fn is_own_complaint(
+  found: Diagnostic,
+  half: Half,
+  other: Half,
+  together: [Diagnostic],
+) -> Bool {
+  is_complaint(found, half)
+    and is_beyond(found, other, together)
+    and not may_be_repeat(found, half.site, other)
 }
 
 // Whether a pair draws this diagnostic more often than one of its mistakes does alone.
