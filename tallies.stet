@@ -9,9 +9,9 @@ pub fn Tally.count_of(self, diagnostic: Diagnostic) -> Int { @counts.get(diagnos
 // Adds `step` for each diagnostic that's at a wanted position. The rest aren't even hashed.
 pub fn Tally.add(edit self, diagnostics: [Diagnostic], step: Int, is_wanted: pure fn(Int) -> Bool) {
   claim every key: Diagnostic {
-    if is_wanted(key.at) {
-      @count_of(key) == (old self).count_of(key) + step * diagnostics.count(each => each == key)
-    }
+    @count_of(key)
+      == (old self).count_of(key)
+        + step * diagnostics.count(each => each == key and is_wanted(each.at))
   }
 
   for diagnostic in diagnostics {
