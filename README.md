@@ -240,8 +240,8 @@ sampled input only counts for the trials that were drawn from it. Each input kee
 ## What's proved and what's tested
 The proofs cover calls that return, so they don't rule out a panic or a parser that never ends.
 Where tokens matter, they take them to be integers. Those about `grade`, `inspect` and `check` hold
-for any parser that edits nothing and uses no ports. rules.stet, join_rules.stet and proved.stet
-have the exact terms.
+for any parser that edits nothing and uses no ports. rules.stet, join_rules.stet, order_laws.stet
+and proved.stet have the exact terms.
 
 **Proved of a report from `grade`**
 - Each trial's mistake changes its input and draws a complaint, and its recovery is measured from
@@ -287,6 +287,8 @@ have the exact terms.
   with the same slack. A pair is unpaired exactly if one of its mistakes is accepted alone.
 - Against its own report from `grade`, a parser is the same in everything. That a report survives
   being saved and read back is only tested.
+- Against that report, a parser that only lists its diagnostics in another order has the same
+  measures, verdicts and classes. That renaming messages changes none of them is only tested.
 - The check passes exactly if every class is same or better. It fails if any measure of any mistake
   fell back, if a mistake that had nodes at stake has none any more, or if one of a pair is newly
   hidden. A mistake that passes never scores lower than it did.

@@ -153,7 +153,7 @@ internal fn anyway_at(
 
 // Whether the site is an insertion, and a pair says this no more often than its other mistake says
 // it alone at each of the two tokens nearest to the site.
-spec fn is_repeat(
+internal spec fn is_repeat(
   found: Diagnostic,
   site: Site,
   other: Half,
