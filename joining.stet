@@ -13,6 +13,7 @@ pub fn joined<Token: Owned + Copy>(reports: [Report<Token>]) -> Report<Token> {
 
   var whole = Report<Token> { inputs: [] }, slacks = List<Size>()
   for done, report in reports {
+    // So far, the whole has what's in the reports that are done, in turn.
     invariant identical(contents(whole), in_turn(reports[..done]))
     invariant slacks == reports[..done].flat_map(each => slacks_of(each))
     invariant slacks.size == whole.inputs.size

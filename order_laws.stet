@@ -1,4 +1,4 @@
-// Proves that the order of a parser's diagnostics decides nothing. This file is only here for that.
+// The order of a parser's diagnostics decides nothing. This file is only here to prove that.
 import ./classing { PairOutcome }
 import ./mistakes { Mistake, Site, apply_all, site_of }
 import ./pairing {
@@ -103,6 +103,7 @@ proof fn same_half(
   )
 }
 
+// Each outcome is a verdict on two halves, and those of one parser are reorderings of the other's.
 proof fn same_outcome(
   pair: Pair<Int>,
   before: PairOutcome,
@@ -172,6 +173,7 @@ proof fn order_changes_no_measure(original: [Node], site: Site, one: Parse, othe
   }
 }
 
+// Whether two recoveries differ in nothing but the message that's shown.
 spec fn are_alike(one: Recovery?, other: Recovery?) -> Bool {
   if one is some(was) and other is some(now) {
     was.complaint.at == now.complaint.at and was == Recovery { ..now, complaint: was.complaint }
@@ -224,11 +226,6 @@ proof fn order_changes_no_verdict(
       anyway_at(first.site, first.site.start, second_again, diagnostics_again, input_size)
     spec without_second_again =
       anyway_at(second.site, moved, first_again, diagnostics_again, input_size)
-    prove is_fair(hidden, first, second, without_first, without_second, together, slack)
-    prove is_fair(
-      hidden_again, first_again, second_again, without_first_again, without_second_again,
-      together_again, slack,
-    )
     prove is_permutation(together, together_again)
     same_anyway(
       first.site, first.site.start, second, second_again, diagnostics, diagnostics_again,
@@ -264,16 +261,6 @@ proof fn same_anyway(
     is_permutation(anyway.alone, again.alone) and is_permutation(anyway.repeats, again.repeats)
   }
 
-  prove every each: Diagnostic {
-    is_repeat(each, site, other, diagnostics, input_size)
-      == is_repeat(each, site, other_again, diagnostics_again, input_size)
-  }
-
-  permutation_filter(
-    diagnostics,
-    diagnostics_again,
-    each => each.at == moved and is_repeat(each, site, other, diagnostics, input_size),
-  )
   filter_same(
     diagnostics_again,
     each => each.at == moved and is_repeat(each, site, other, diagnostics, input_size),
@@ -300,6 +287,7 @@ proof fn same_answers(
   }
 }
 
+// If the same diagnostics count for each mistake, only one verdict is fair.
 proof fn same_fair(
   hidden: Hidden,
   hidden_again: Hidden,

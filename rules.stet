@@ -200,6 +200,7 @@ pub proof fn verdicts_are_borne_out(
   }
 }
 
+// Such a complaint counts for its own mistake, and the other can't take the only copy.
 proof fn own_complaint_answers(
   found: Diagnostic,
   half: Half,
