@@ -220,8 +220,9 @@ sampled input only counts for the trials that were drawn from it. Each input kee
 - **False errors** are all the other diagnostics.
 - **A node is kept** if the broken parse has one with the same label over the same original tokens,
   and is otherwise **lost**. A node that overlaps the edit is neither.
-- **Nodes kept,** in a summary or a ranking, is the mean of the trials' own unrounded shares, so each
-  trial weighs the same. Those with no node at stake are left out, and if all are, there's no figure.
+- **Nodes kept,** in a summary or a ranking, is the mean of the trials' own unrounded shares, so
+  each trial weighs the same. Those with no node at stake are left out, and if all are, there's no
+  figure.
 - **The score** runs from 0 to 1000. It's the mean of 1 / (1 + distance), 1 / (1 + false errors) and
   the share of nodes kept. One bad recovery in a long input loses only a small share of its nodes,
   so compare scores from the same inputs.
@@ -232,10 +233,12 @@ sampled input only counts for the trials that were drawn from it. Each input kee
 - **A repeat at an inserted token** isn't the insertion's own either. It's a repeat if the other
   mistake alone draws that message, at least as often, at each of the two tokens nearest to the
   insertion. So a parser that says the same of every token after an error hides the next mistake.
-  That's the only test, and it has limits. One more copy anywhere else is a new complaint, as it has
-  to be for two unclosed brackets at the end of the input. So is a message that differs at all. A
-  parser that never recovers can therefore still be credited with a second mistake, if it puts all
-  its diagnostics in one place, or its messages contain their position or their token.
+- **The limit of that rule** is that a repeat can't always be told from a new complaint. One more
+  copy anywhere else counts as new, as it has to for two unclosed brackets at the end of the input.
+  So does a message that differs at all. A parser that never recovers can therefore still be
+  credited with a second mistake, if it piles its diagnostics in one place, or its messages contain
+  their position or their token. And one that does notice an insertion, but says just what it says
+  of the tokens around, gets no credit.
 
 ## What's proved and what's tested
 The proofs cover calls that return, so they don't rule out a panic or a parser that never ends.
@@ -314,8 +317,8 @@ and proved.stet have the exact terms.
 - That a report has nothing twice, that it inserts no tokens but yours, and the order of its lists.
 - A sample's size, its fairness and the seed's effect. The function that draws one is proved to give
   no repeats, and to stop short only when there's no more to draw.
-- The options' defaults, the score's exact formula, the other averages, and the order of ties in a
-  ranking.
+- The options' defaults, the score's exact formula, nodes kept and the other averages, and the order
+  of ties in a ranking.
 - Which `Problem` a refusal gives, and the text of a report or a check.
 - That a baseline reads back as the report that was saved, and that one which has lost anything is
   refused. That rests on a 64-bit checksum, which is for accidents and won't stop a forgery.

@@ -1,4 +1,5 @@
 # Reviews
+Bugs 1 to 4 below have since been fixed, and a parser that loses its whole tree now fails a check.
 
 ## 2027-01-09, at 5d74992
 Tried, from a program that adds the package:

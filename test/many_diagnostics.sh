@@ -91,7 +91,8 @@ stet build
 # Prints how many milliseconds a run takes. It has to plant 500 pairs.
 time_of() {
   TIMEFORMAT=%3U
-  { time timeout 30 tmp/main "$@" > printed 2>&1; } 2> seconds || echo "it failed or was stopped" >> printed
+  { time timeout 30 tmp/main "$@" > printed 2>&1; } 2> seconds ||
+    echo "it failed or was stopped" >> printed
   [ "$(cat printed)" = 500 ] || { echo "$*: expected 500 pairs: $(cat printed)" >&2; exit 1; }
   echo $((10#$(tr -d '.,' < seconds)))
 }
