@@ -1,7 +1,7 @@
 #!/usr/bin/env bash
 # Times parsers that give a diagnostic for nearly every token. Each run has to take under five times
 # as long as one whose diagnostics are spread out and mostly beyond the slack. These are processor
-# times, so a busy machine matters little.
+# times, which don't count waiting for a core.
 set -eu
 package=$PWD
 scratch=$(mktemp -d)
@@ -97,8 +97,14 @@ time_of() {
   echo $((10#$(tr -d '.,' < seconds)))
 }
 
+# A shared machine's speed drifts, so if a run is over the limit, both are timed once more.
 keeps_up() {
   took=$(time_of "$@")
+  if [ "$took" -ge $((5 * usual)) ]; then
+    usual=$(time_of grade flood "$3" 2)
+    took=$(time_of "$@")
+  fi
+
   echo "$*: $took ms, against $usual"
   [ "$took" -lt $((5 * usual)) ] || { echo "that's too slow"; exit 1; }
 }
