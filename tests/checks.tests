@@ -1,5 +1,5 @@
 import recovery { BadPosition, Check, CheckedMistake, Class, Diagnostic, InvalidInput, Mistake }
-import recovery { Kind, Node, Options, Parse, Scores, check, grade, read_baseline }
+import recovery { Kind, Node, Options, Parse, Scores, check, grade, join, read_baseline }
 import ./entries { Version, checked, entries, parse, saved }
 
 fn tally(classes: [Class]) -> Text {
@@ -94,6 +94,24 @@ test "so does one that's left with just a root" {
   expect found(result, :insert(0, ";")).class() == :better
 }
 
+test "a lost tree is mixed where another measure improves, even if the score becomes perfect" {
+  result = checked(:bare, against: :skip)
+  expect not result.passed()
+  expect mistake_counts(result) == "9 same, 41 worse, 15 mixed"
+  expect pair_counts(result) == "330 worse"
+
+  swapped = found(result, :swap(12))
+  expect swapped.class() == :mixed and scores_of(swapped) == (833, 1000)
+  expect Check { ..result, mistakes: [swapped] }.to_text().contains("no node is at stake any more")
+}
+
+test "a parser whose tree only shrinks passes" {
+  result = checked(:three, against: :stop)
+  expect result.passed()
+  expect mistake_counts(result) == "29 same, 36 better" and pair_counts(result) == "330 same"
+  expect result.scores() == Scores { mistakes: 57, before: 768, after: 856 }
+}
+
 test "a parser that never had a tree passes, and one that gains a tree is held to all of it" {
   own = checked(:bare, against: :bare)
   expect own.passed() and mistake_counts(own) == "65 same"
@@ -174,6 +192,31 @@ test "a sample of awkward tokens, or of no inputs, is written again as it was re
   expect result.passed() and result.mistakes.size == 16 * inputs.size
   expect result.mistakes.all(each => each.class() == :same)
   expect result.pairs.all(each => each.class() == :same)
+}
+
+test "any parser passes against a baseline with no inputs, and is never called" {
+  var calls = 0
+  result = check(read_baseline<Text>(join<Text>([]).to_baseline()), _ => {
+    calls += 1
+    Parse { diagnostics: [Diagnostic { at: 0 }] }
+  })
+
+  expect result.passed() and calls == 0
+  expect result.to_text() == """
+    The check passed.
+
+    class           mistakes  pairs
+    same                   0      0
+    better                 0      0
+    worse                  0      0
+    mixed                  0      0
+    newly accepted         0      0
+    newly rejected         0      0
+    unpaired               -      0
+
+    No mistake drew a complaint from both versions, so there are no scores.
+
+    """
 }
 
 test "a damaged baseline is refused, and so is a report's ordinary text" {

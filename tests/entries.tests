@@ -6,11 +6,13 @@ pub type Version =
   | renamed
   | stop
   | lenient
-  | bare   // Stops, and builds no nodes.
-  | root   // Stops, and builds one node over all its tokens.
-  | drop   // Skips, and leaves out its first node whenever it complains.
-  | flood  // Complains of every token from its first complaint on.
-  | pile   // Floods, but puts all its diagnostics at the end of the input.
+  | bare      // Stops, and builds no nodes.
+  | root      // Stops, and builds one node over all its tokens.
+  | three     // Stops, and builds only its first three nodes.
+  | drop      // Skips, and leaves out its first node whenever it complains.
+  | flood     // Complains of every token from its first complaint on.
+  | pile      // Floods, but puts all its diagnostics at the end of the input.
+  | numbered  // Floods, but each message has its token's position.
 
 pub fn entries(count: Size) -> List<Text> { "key ; ".repeat(count).words().map(word => Text(word)) }
 
@@ -22,18 +24,23 @@ pub fn parse(tokens: [Text], version: Version) -> Parse {
       root = Node { label: "file", start: 0, end: tokens.size }
       Parse { ..read_entries(tokens, :stop), nodes: [root] }
     }
+    :three => {
+      var output = read_entries(tokens, :stop)
+      output.nodes.truncate(3)
+      output
+    }
     :drop => {
       var output = read_entries(tokens, :skip)
       if not (output.diagnostics.is_empty() or output.nodes.is_empty()) { output.nodes.remove(0) }
       output
     }
-    :flood | :pile => {
+    :flood | :pile | :numbered => {
       var output = read_entries(tokens, :stop)
       first = output.diagnostics.pop() else return output
       for at in first.at..tokens.size {
         output.diagnostics.push(Diagnostic {
-          ..first,
           at: if version == :pile { tokens.size } else { at },
+          message: if version == :numbered { "unexpected token at {at}" } else { first.message },
         })
       }
 

@@ -1,6 +1,6 @@
 import recovery { Accepted, BadPosition, Diagnostic, InvalidInput, Mistake, Node, Options, Parse }
 import recovery { Recovery, Report, grade }
-import ./toys { inputs, quitting, skipping }
+import ./toys { brackets, inputs, quitting, skipping }
 
 fn recovery_from(report: Report<Char>, mistake: Mistake<Char>) -> Recovery? {
   report.trials.first_where(trial => trial.mistake == mistake)?.recovery
@@ -43,6 +43,15 @@ test "the caller can choose what's inserted, and how much is planted" {
 
   sample = grade(inputs(["abababab"]), Options { mistakes_per_kind: 2 }, skipping)
   expect sample.trials.size + sample.accepted.size == 8
+}
+
+test "a token that's added to a run of equal ones is planted at its end, and measured from there" {
+  report = grade(inputs(["((((x))))"]), brackets)
+  planted = report.trials.map(each => each.mistake) + report.accepted.map(each => each.mistake)
+  expect [0, 1, 2, 3].all(at => not planted.has(:insert(at, '(')))
+
+  found = recovery_from(report, :insert(4, '(')) else panic("it's a trial")
+  expect found.distance == 4 and found.score() == 733
 }
 
 test "there may be no inputs, or an empty one" {

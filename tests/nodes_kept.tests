@@ -30,3 +30,9 @@ test "the trials of one input weigh the same too" {
   expect nodes_kept(report, "all") == "57.1%" and nodes_kept(report, "insert") == "52.8%"
   expect report.summary()?.score == 768
 }
+
+test "trials with no node at stake count towards the score, but not towards nodes kept" {
+  whole = join([graded([entries(8)], :bare), graded([entries(8)], :stop)])
+  expect whole.trials.size == 114 and whole.summary()?.score == 838
+  expect nodes_kept(whole, "all") == "57.1%" and nodes_kept(whole, "insert") == "52.8%"
+}

@@ -1,6 +1,6 @@
 import recovery { Diagnostic, Hidden, Mistake, Options, Pair, Parse, grade }
 import ./entries { Version, checked, entries, parse }
-import ./toys { inputs, quitting, skipping, unclosed }
+import ./toys { brackets, inputs, quitting, skipping, unclosed }
 
 const long_input = "abababababababababab"
 
@@ -79,6 +79,29 @@ test "a parser that complains of every token after an error hides the next, even
 
 test "so one that stops is the same as it in every pair" {
   expect checked(:stop, against: :flood).pairs.count(each => each.class() == :same) == 330
+}
+
+test "one that piles its diagnostics up is credited with a second mistake that's an insertion" {
+  pairs = grade([entries(8)], tokens => parse(tokens, :pile)).pairs
+  insertions = pairs.filter(trial => trial.pair.second is :insert(_, _))
+  expect insertions.size == 133 and insertions.all(trial => trial.hidden == :neither)
+  expect pairs.size == 330 and pairs.count(trial => trial.hidden == :second) == 197
+}
+
+test "one whose messages have their positions is credited with some second mistakes too" {
+  pairs = grade([entries(8)], tokens => parse(tokens, :numbered)).pairs
+  expect pairs.size == 330 and pairs.count(trial => trial.hidden == :neither) == 197
+  expect pairs.count(trial => trial.hidden == :second) == 133
+}
+
+test "a complaint that only the pair draws, far from both mistakes, counts for neither" {
+  valid = inputs(["(xxxxxxxx(xxxxxxxx)xxxxxxxx)"])
+  pair = Pair<Char> { input: 0, first: :delete(18), second: :delete(27) }
+  broken = pair.first.apply(pair.second.apply(valid[0]))
+  expect brackets(broken).diagnostics.map(each => each.at) == [0, 9]
+
+  report = grade(valid, Options { pairs_per_input: none }, brackets)
+  expect report.pairs.first_where(trial => trial.pair == pair)?.hidden == :second
 }
 
 test "a parser that reports each of two unmatched brackets sees both" {

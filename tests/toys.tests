@@ -42,3 +42,18 @@ pub fn unclosed(tokens: [Char]) -> Parse {
   parse.diagnostics.grow_by(open, Diagnostic { at: tokens.size, message: "unmatched (" })
   parse
 }
+
+// Only matches brackets too, but complains at each one that's unmatched.
+pub fn brackets(tokens: [Char]) -> Parse {
+  var parse = Parse {}, open = List<Int>()
+  for at, token in tokens {
+    if token == '(' {
+      open.push(at)
+    } else if token == ')' and open.pop() is none {
+      parse.diagnostics.push(Diagnostic { at, message: "unmatched )" })
+    }
+  }
+
+  parse.diagnostics += open.map(at => Diagnostic { at, message: "unmatched (" })
+  parse
+}
