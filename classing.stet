@@ -1,5 +1,5 @@
 // Classes the change in how a mistake or a pair is handled, between two versions of a parser.
-import ./pairing { Hidden }
+import ./judging { Hidden }
 import ./scoring { Recovery }
 
 // Only a pair can be unpaired.

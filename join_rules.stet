@@ -1,6 +1,6 @@
 // What it means for one report to be the join of others.
+import ./judging { Hidden, default_slack }
 import ./mistakes { Mistake }
-import ./pairing { Hidden, default_slack }
 import ./reports { Report }
 import ./scoring { Recovery }
 

@@ -1,7 +1,7 @@
 // Joins reports that were graded separately.
 import ./join_rules { contents, first_chosen_slack, followed_by, has_tidy_slacks, in_turn }
 import ./join_rules { is_well_numbered, slacks_of }
-import ./pairing { default_slack }
+import ./judging { default_slack }
 import ./reports { Accepted, Pair, PairTrial, Report, Trial }
 
 pub fn joined<Token: Owned + Copy>(reports: [Report<Token>]) -> Report<Token> {

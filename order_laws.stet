@@ -1,15 +1,13 @@
 // The order of a parser's diagnostics decides nothing. This file is only here to prove that.
 import ./classing { PairOutcome }
+import ./judging { Anyway, Half, Hidden, anyway_at, judge, position_without_pair }
 import ./mistakes { Mistake, Site, apply_all, site_of }
-import ./pairing {
-  Anyway, Half, Hidden, answers, anyway_at, is_complaint, is_fair, judge, is_repeat,
-  position_without_pair,
-}
 import ./parses { Diagnostic, Node, Parse }
 import ./recovery { Options, check, grade }
 import ./reports { Pair }
 import ./rules { is_half, leads_to, pair_comes_to }
 import ./scoring { Recovery, is_nearest, measure }
+import ./verdict_rules { answers, is_complaint, is_fair, is_repeat }
 
 // A parser that only lists its diagnostics in another order is the same in everything.
 pub proof fn order_changes_no_class(

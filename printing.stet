@@ -1,7 +1,7 @@
 // Lays a report out for a person to read.
 import unicode { Align, format_table, is_default_ignorable, is_printable }
+import ./judging { Hidden }
 import ./mistakes { Mistake }
-import ./pairing { Hidden }
 import ./ranking { Standing, Summary, token_involved }
 import ./reports { Report }
 import ./scoring { perfect_score }

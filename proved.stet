@@ -4,12 +4,12 @@ import ./join_rules {
   Contents, contents, first_chosen_slack, followed_by, has_tidy_slacks, in_turn,
 }
 import ./join_rules { are_below, is_well_numbered, shifted, slacks_of }
-import ./reports { Pair, Report }
+import ./judging { default_slack, position_without_pair }
 import ./mistakes { Mistake, apply_all, site_of }
-import ./pairing { default_slack, position_without_pair }
 import ./parses { Node, Parse }
 import ./planting { is_worth_planting }
 import ./recovery { Options, check, grade, join }
+import ./reports { Pair, Report }
 import ./rules { could_plant, could_plant_pair, has_true_singles, leads_to, pair_comes_to }
 import ./scoring { Recovery, fewer_is_better, lost_nodes, maps_to, share }
 

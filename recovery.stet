@@ -8,15 +8,17 @@ import ./baselines
 import ./checks { evidence_from, pairs_in, singles_in }
 import ./classing { mistake_class }
 import ./joining
+import ./judging { Half, default_slack, judge }
+import ./laws/verdicts { verdicts_are_borne_out }
 import ./mistakes { site_of }
-import ./pairing { Half, choose_pairs, default_slack, judge }
+import ./pairing { choose_pairs }
 import ./parses
 import ./planting { choose_mistakes, is_worth_planting, tokens_to_insert }
 import ./ranking
 import ./reports { record_mistake }
 import ./rules { adds_singles, always_answers, are_distant, covers, covers_pairs }
 import ./rules { has_true_pairs, has_true_singles, is_half, is_pair_reported, is_reported }
-import ./rules { is_subject, is_valid, leads_to, pair_leads_to, verdicts_are_borne_out }
+import ./rules { is_subject, is_valid, leads_to, pair_leads_to }
 import ./rules { could_plant, could_plant_pair, has_true_outcomes, has_true_recoveries, mirrors }
 import ./rules { pair_comes_to }
 import ./scoring { complaints_among, lost_nodes, measure }
@@ -42,7 +44,7 @@ pub type Summary = ranking.Summary
 pub type Standing<Token: Owned> = ranking.Standing<Token>
 pub type Pair<Token: Owned> = reports.Pair<Token>
 pub type PairTrial<Token: Owned> = reports.PairTrial<Token>
-pub type Hidden = pairing.Hidden
+pub type Hidden = judging.Hidden
 
 // What has changed since a baseline.
 pub type Check<Token: Owned> = checks.Check<Token>

@@ -1,8 +1,8 @@
 // The results of grading a parser.
 import json { Json }
 import ./baselines { baseline_text }
+import ./judging { Hidden, default_slack }
 import ./mistakes { Mistake, site_of }
-import ./pairing { Hidden, default_slack }
 import ./parses { Parse }
 import ./printing { report_text }
 import ./ranking { Standing, Summary, rank, summarize, token_involved }

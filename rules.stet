@@ -1,15 +1,15 @@
 // What it means for a report to be true of a parser. `grade` and `check` claim it in these terms.
 import ./checks { Check, CheckedMistake, CheckedPair }
 import ./classing { PairOutcome }
+import ./judging { Half, Hidden, judge }
 import ./mistakes { Mistake, apply_all, site_of }
-import ./pairing { Anyway, Half, Hidden, answers, anyway_at, is_complaint, is_fair, judge }
-import ./pairing { may_be_repeat, position_without_pair }
 import ./parses { Diagnostic, Parse, is_inside }
 import ./planting { is_plantable, is_worth_planting }
 import ./recovery { Options }
 import ./reports { Pair, Report }
 import ./scoring { Recovery, is_nearest, measure }
 import ./subjects { Subject }
+import ./verdict_rules { is_borne_out }
 
 // Whether the parser has no complaint about these tokens, and gives no position outside them.
 pub spec fn is_valid<Token: Owned, E>(
@@ -125,131 +125,7 @@ pub spec fn pair_leads_to<Token: Owned + Copy + Equal, E>(
   }
 }
 
-// Whether a verdict fits what the parser says of each mistake alone and of both together, whatever
-// the rule for judging may be.
-pub spec fn is_borne_out(
-  hidden: Hidden,
-  first: Half,
-  second: Half,
-  diagnostics: [Diagnostic],
-) -> Bool {
-  opaque
-
-  together = diagnostics.map(each => {
-    Diagnostic { ..each, at: position_without_pair(first.site, second.site, each.at) }
-  })
-
-  // If a mistake adds nothing to what the other draws, they weren't both seen.
-  (hidden != :neither or (adds_to(first, together) and adds_to(second, together)))
-    // If its complaint is still there, and isn't down to the other, it wasn't hidden.
-    and (hidden is :neither | :second or not has_own_complaint(first, second, together))
-    and (hidden is :neither | :first or not has_own_complaint(second, first, together))
-    // If either's complaint is still there, they weren't both hidden.
-    and (hidden != :both
-      or not (any each in together { is_complaint(each, first) or is_complaint(each, second) }))
-}
-
-// The rule for judging never gives a verdict that isn't borne out.
-pub proof fn verdicts_are_borne_out(
-  first: Half,
-  second: Half,
-  diagnostics: [Diagnostic],
-  input_size: Size,
-  slack: Size,
-) {
-  claim if max(first.site.end, second.site.end) <= input_size
-      and (every each in first.complaints { first.diagnostics.has(each) })
-      and (every each in second.complaints { second.diagnostics.has(each) })
-      and judge(first, second, diagnostics, input_size, slack) returns verdict
-      and verdict is some(hidden) {
-    is_borne_out(hidden, first, second, diagnostics)
-  }
-
-  spec together = diagnostics.map(each => {
-    Diagnostic { ..each, at: position_without_pair(first.site, second.site, each.at) }
-  })
-
-  spec moved = second.site.start + first.site.added - (first.site.end - first.site.start)
-  if max(first.site.end, second.site.end) <= input_size
-      and (every each in first.complaints { first.diagnostics.has(each) })
-      and (every each in second.complaints { second.diagnostics.has(each) })
-      and judge(first, second, diagnostics, input_size, slack) returns verdict
-      and verdict is some(hidden) {
-    spec without_first = anyway_at(first.site, first.site.start, second, diagnostics, input_size)
-    spec without_second = anyway_at(second.site, moved, first, diagnostics, input_size)
-    prove is_fair(hidden, first, second, without_first, without_second, together, slack)
-    prove every found in together {
-      if is_own_complaint(found, first, second, together) {
-        answers(found, first, without_first, together, slack)
-          and (together.count(each => each == found) > 1
-            or not answers(found, second, without_second, together, slack))
-      }
-    } by {
-      own_complaint_answers(found, first, second, without_first, without_second, together, slack)
-    }
-
-    prove every found in together {
-      if is_own_complaint(found, second, first, together) {
-        answers(found, second, without_second, together, slack)
-          and (together.count(each => each == found) > 1
-            or not answers(found, first, without_first, together, slack))
-      }
-    } by {
-      own_complaint_answers(found, second, first, without_second, without_first, together, slack)
-    }
-  }
-}
-
-// Such a complaint counts for its own mistake, and the other can't take the only copy.
-proof fn own_complaint_answers(
-  found: Diagnostic,
-  half: Half,
-  other: Half,
-  without_half: Anyway,
-  without_other: Anyway,
-  together: [Diagnostic],
-  slack: Int,
-) {
-  require slack >= 0
-  require without_half.alone == other.diagnostics, without_other.alone == half.diagnostics
-  require every each in without_half.repeats { may_be_repeat(each, half.site, other) }
-  require every each in half.complaints { half.diagnostics.has(each) }
-  require every each in other.complaints { other.diagnostics.has(each) }
-
-  claim if is_own_complaint(found, half, other, together) {
-    answers(found, half, without_half, together, slack)
-      and (together.count(each => each == found) > 1
-        or not answers(found, other, without_other, together, slack))
-  }
-}
-
-// Whether a pair draws anything that this one of its mistakes doesn't draw alone.
-spec fn adds_to(half: Half, together: [Diagnostic]) -> Bool {
-  together.size > half.diagnostics.size or any each in together { is_beyond(each, half, together) }
-}
-
-// Whether a pair draws this mistake's complaint, and that can't be down to the other.
-spec fn has_own_complaint(half: Half, other: Half, together: [Diagnostic]) -> Bool {
-  any each in together { is_own_complaint(each, half, other, together) }
-}
-
-spec fn is_own_complaint(
-  found: Diagnostic,
-  half: Half,
-  other: Half,
-  together: [Diagnostic],
-) -> Bool {
-  is_complaint(found, half)
-    and is_beyond(found, other, together)
-    and not may_be_repeat(found, half.site, other)
-}
-
-// Whether a pair draws this diagnostic more often than one of its mistakes does alone.
-spec fn is_beyond(found: Diagnostic, half: Half, together: [Diagnostic]) -> Bool {
-  together.count(each => each == found) > half.diagnostics.count(each => each == found)
-}
-
-// The same for each pair.
+// Whether each judged pair and each accepted pair is what planting it leads to.
 pub spec fn has_true_pairs<Token: Owned + Copy + Equal, E>(
   report: Report<Token>,
   options: Options,
