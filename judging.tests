@@ -1,6 +1,16 @@
+fn judged(
+  first: Half,
+  second: Half,
+  in_broken: [Diagnostic],
+  input_size: Size,
+  slack: Size,
+) -> Hidden? {
+  judge(PlantedPair { first, second, in_broken, input_size, slack })
+}
+
 // Tokens 5 and 20 of 30 are deleted, so the mistakes are at 5 and 19 in the broken input.
 fn verdict(positions: [Int], alone: (Int, Int) = (6, 21), slack: Size = 0) -> Hidden? {
-  judge(
+  judged(
     deleted(5, [alone.0]),
     deleted(20, [alone.1]),
     positions.map(at => Diagnostic { at }),
@@ -18,7 +28,7 @@ fn deleted(start: Size, positions: [Int]) -> Half {
 fn half(site: Site, diagnostics: [Diagnostic]) -> Half {
   complaint_at = diagnostics[0].at
   complaints = diagnostics.filter(each => each.at == complaint_at)
-  Half { site, complaint_at, complaints, diagnostics }
+  Half { site, complaint_at, complaints, alone_in_original: diagnostics }
 }
 
 expect verdict([]) is none
@@ -49,19 +59,19 @@ test "one complaint doesn't count for both" {
 test "a false error only counts for the other mistake if it's repeated, or its message changes" {
   (first, second) = (deleted(5, [6, 21]), deleted(20, [21]))
   (early, late) = (Diagnostic { at: 5 }, Diagnostic { at: 19 })
-  expect judge(first, second, [early, late], 30, 0) == :second
-  expect judge(first, second, [early, late, late], 30, 0) == :neither
-  expect judge(first, second, [early, Diagnostic { ..late, message: "new" }], 30, 0) == :neither
+  expect judged(first, second, [early, late], 30, 0) == :second
+  expect judged(first, second, [early, late, late], 30, 0) == :neither
+  expect judged(first, second, [early, Diagnostic { ..late, message: "new" }], 30, 0) == :neither
 }
 
 test "the second mistake's false errors don't pass for a late complaint about the first" {
   together = [Diagnostic { at: 19 }, Diagnostic { at: 28 }]
-  expect judge(deleted(5, [30]), deleted(20, [21, 30]), together, 30, 2) == :first
+  expect judged(deleted(5, [30]), deleted(20, [21, 30]), together, 30, 2) == :first
 }
 
 test "a diagnostic that both mistakes draw goes to the one whose complaint it is" {
-  expect judge(deleted(5, [22]), deleted(20, [21, 22]), [Diagnostic { at: 20 }], 30, 2) == :second
-  expect judge(deleted(5, [6, 7]), deleted(20, [7]), [Diagnostic { at: 6 }], 30, 2) == :first
+  expect judged(deleted(5, [22]), deleted(20, [21, 22]), [Diagnostic { at: 20 }], 30, 2) == :second
+  expect judged(deleted(5, [6, 7]), deleted(20, [7]), [Diagnostic { at: 6 }], 30, 2) == :first
 }
 
 test "a complaint that both mistakes draw still counts for one, if the other gets a new one" {
@@ -75,7 +85,7 @@ fn verdict_on_insertion(start: Size, alone: [Int], said: [Text]) -> Hidden? {
   diagnostics = alone.map(at => Diagnostic { at: if at < start { at - 1 } else { at } })
     + said.map(message => Diagnostic { at: start - 1, message })
 
-  judge(deleted(5, alone), inserted, diagnostics, 30, 2)
+  judged(deleted(5, alone), inserted, diagnostics, 30, 2)
 }
 
 test "a diagnostic at an inserted token is a repeat if the other mistake draws it on both sides" {
@@ -98,12 +108,12 @@ test "the end of a one-token input doesn't stand in for a second token" {
   (before, after) = (Diagnostic { at: 0 }, Diagnostic { at: 1 })
   first = half(Site { start: 0, end: 0, added: 1 }, [before])
   second = half(Site { start: 1, end: 1, added: 1 }, [after, before])
-  expect judge(first, second, [0, 1, 2].map(at => Diagnostic { at }), 1, 0) == :neither
+  expect judged(first, second, [0, 1, 2].map(at => Diagnostic { at }), 1, 0) == :neither
 }
 
 test "any of the diagnostics at its complaint's token will do for a mistake" {
   (one, other) = (Diagnostic { at: 30, message: "one" }, Diagnostic { at: 30, message: "other" })
   first = half(Site { start: 5, end: 6, added: 0 }, each([one, other], [other, one]))
   second = half(Site { start: 20, end: 21, added: 0 }, [Diagnostic { at: 21 }, one])
-  expect judge(first, second, [Diagnostic { ..one, at: 28 }], 30, 0) == :second
+  expect judged(first, second, [Diagnostic { ..one, at: 28 }], 30, 0) == :second
 }

@@ -1,13 +1,15 @@
 // The order of a parser's diagnostics decides nothing. This file is only here to prove that.
 import ./classing { PairOutcome }
-import ./judging { Anyway, Half, Hidden, anyway_at, judge, position_without_pair }
+import ./judging { Half, Hidden, PlantedPair, judge }
 import ./mistakes { Mistake, Site, apply_all, site_of }
 import ./parses { Diagnostic, Node, Parse }
 import ./recovery { Options, check, grade }
 import ./reports { Pair }
 import ./rules { is_half, leads_to, pair_comes_to }
 import ./scoring { Recovery, is_nearest, measure }
-import ./verdict_rules { answers, is_complaint, is_fair, is_repeat }
+import ./verdict_rules { counts_for_first, counts_for_second, due_to_first, due_to_second }
+import ./verdict_rules { is_complaint, is_repeat, is_right_verdict, mapped_back, repeats_at }
+import ./verdict_rules { second_start_in_broken }
 
 // A parser that only lists its diagnostics in another order is the same in everything.
 pub proof fn order_changes_no_class(
@@ -139,26 +141,16 @@ proof fn same_outcome(
     same_half(half, again, pair.second, tokens, parse, reordered)
   }
 
-  spec broken = apply_all([pair.first, pair.second], tokens)
-  spec said = parse(broken).diagnostics
-  spec said_again = reordered(broken).diagnostics
-  prove every first: Half {
-    every second: Half {
-      every first_again: Half {
-        every second_again: Half {
-          if is_reordering(first, first_again)
-              and is_reordering(second, second_again)
-              and judge(first, second, said, tokens.size, slack) returns verdict
-              and judge(first_again, second_again, said_again, tokens.size, slack) returns again {
-            verdict == again
-          }
-        }
+  prove every planted: PlantedPair {
+    every again: PlantedPair {
+      if are_reorderings(planted, again)
+          and judge(planted) returns verdict
+          and judge(again) returns verdict_again {
+        verdict == verdict_again
       }
     }
   } by {
-    order_changes_no_verdict(
-      first, second, said, first_again, second_again, said_again, tokens.size, slack,
-    )
+    order_changes_no_verdict(planted, again)
   }
 }
 
@@ -184,143 +176,96 @@ spec fn is_reordering(one: Half, other: Half) -> Bool {
   one.site == other.site
     and one.complaint_at == other.complaint_at
     and is_permutation(one.complaints, other.complaints)
-    and is_permutation(one.diagnostics, other.diagnostics)
+    and is_permutation(one.alone_in_original, other.alone_in_original)
 }
 
-proof fn order_changes_no_verdict(
-  first: Half,
-  second: Half,
-  diagnostics: [Diagnostic],
-  first_again: Half,
-  second_again: Half,
-  diagnostics_again: [Diagnostic],
-  input_size: Size,
-  slack: Size,
-) {
-  require is_reordering(first, first_again), is_reordering(second, second_again)
-  require is_permutation(diagnostics, diagnostics_again)
+spec fn are_reorderings(pair: PlantedPair, again: PlantedPair) -> Bool {
+  is_reordering(pair.first, again.first)
+    and is_reordering(pair.second, again.second)
+    and is_permutation(pair.in_broken, again.in_broken)
+    and pair.input_size == again.input_size
+    and pair.slack == again.slack
+}
 
-  claim if judge(first, second, diagnostics, input_size, slack) returns verdict
-      and judge(first_again, second_again, diagnostics_again, input_size, slack) returns again {
-    verdict == again
+proof fn order_changes_no_verdict(pair: PlantedPair, again: PlantedPair) {
+  require are_reorderings(pair, again)
+
+  claim if judge(pair) returns verdict and judge(again) returns verdict_again {
+    verdict == verdict_again
   }
 
-  if judge(first, second, diagnostics, input_size, slack) returns verdict
-      and judge(first_again, second_again, diagnostics_again, input_size, slack) returns again
+  if judge(pair) returns verdict
+      and judge(again) returns verdict_again
       and verdict is some(hidden)
-      and again is some(hidden_again) {
-    spec together = diagnostics.map(each => {
-      Diagnostic { ..each, at: position_without_pair(first.site, second.site, each.at) }
-    })
-
-    spec together_again = diagnostics_again.map(each => {
-      Diagnostic { ..each, at: position_without_pair(first_again.site, second_again.site, each.at) }
-    })
-
-    spec moved = second.site.start + first.site.added - (first.site.end - first.site.start)
-    spec without_first = anyway_at(first.site, first.site.start, second, diagnostics, input_size)
-    spec without_second = anyway_at(second.site, moved, first, diagnostics, input_size)
-    spec without_first_again =
-      anyway_at(first.site, first.site.start, second_again, diagnostics_again, input_size)
-    spec without_second_again =
-      anyway_at(second.site, moved, first_again, diagnostics_again, input_size)
-    prove is_permutation(together, together_again)
-    same_anyway(
-      first.site, first.site.start, second, second_again, diagnostics, diagnostics_again,
-      input_size,
+      and verdict_again is some(hidden_again) {
+    spec first = pair.first.site
+    spec second = pair.second.site
+    same_mapped_back(pair, again)
+    same_repeats(first, first.start, pair.second, again.second, pair, again)
+    same_repeats(
+      second,
+      second_start_in_broken(first, second),
+      pair.first,
+      again.first,
+      pair,
+      again,
     )
-    same_anyway(second.site, moved, first, first_again, diagnostics, diagnostics_again, input_size)
-    same_answers(
-      first, first_again, without_first, without_first_again, together, together_again, slack,
-    )
-    same_answers(
-      second, second_again, without_second, without_second_again, together, together_again, slack,
-    )
-    same_fair(
-      hidden, hidden_again, first, first_again, second, second_again, without_first,
-      without_first_again, without_second, without_second_again, together, together_again, slack,
-    )
+    same_ones_count(pair, again)
+    same_verdict(hidden, hidden_again, pair, again)
   }
 }
 
-proof fn same_anyway(
+proof fn same_mapped_back(pair: PlantedPair, again: PlantedPair) {
+  require are_reorderings(pair, again)
+
+  claim is_permutation(mapped_back(pair), mapped_back(again))
+}
+
+proof fn same_repeats(
   site: Site,
-  moved: Int,
+  start_in_broken: Int,
   other: Half,
   other_again: Half,
-  diagnostics: [Diagnostic],
-  diagnostics_again: [Diagnostic],
-  input_size: Size,
+  pair: PlantedPair,
+  again: PlantedPair,
 ) {
-  require is_reordering(other, other_again), is_permutation(diagnostics, diagnostics_again)
+  require is_reordering(other, other_again), are_reorderings(pair, again)
 
-  claim if anyway_at(site, moved, other, diagnostics, input_size) returns anyway
-      and anyway_at(site, moved, other_again, diagnostics_again, input_size) returns again {
-    is_permutation(anyway.alone, again.alone) and is_permutation(anyway.repeats, again.repeats)
-  }
+  claim is_permutation(
+    repeats_at(site, start_in_broken, other, pair),
+    repeats_at(site, start_in_broken, other_again, again),
+  )
 
   filter_same(
-    diagnostics_again,
-    each => each.at == moved and is_repeat(each, site, other, diagnostics, input_size),
-    each => each.at == moved and is_repeat(each, site, other_again, diagnostics_again, input_size),
+    again.in_broken,
+    each => each.at == start_in_broken and is_repeat(each, site, other, pair),
+    each => each.at == start_in_broken and is_repeat(each, site, other_again, again),
   )
 }
 
-proof fn same_answers(
-  half: Half,
-  half_again: Half,
-  anyway: Anyway,
-  again: Anyway,
-  together: [Diagnostic],
-  together_again: [Diagnostic],
-  slack: Int,
-) {
-  require is_reordering(half, half_again), is_permutation(together, together_again)
-  require is_permutation(anyway.alone, again.alone), is_permutation(anyway.repeats, again.repeats)
-
-  claim every each: Diagnostic {
-    is_complaint(each, half) == is_complaint(each, half_again)
-      and answers(each, half, anyway, together, slack)
-        == answers(each, half_again, again, together_again, slack)
+// Whether each diagnostic means for one pair just what it means for the other.
+spec fn count_alike(pair: PlantedPair, again: PlantedPair) -> Bool {
+  every each: Diagnostic {
+    is_complaint(each, pair.first) == is_complaint(each, again.first)
+      and is_complaint(each, pair.second) == is_complaint(each, again.second)
+      and counts_for_first(each, pair) == counts_for_first(each, again)
+      and counts_for_second(each, pair) == counts_for_second(each, again)
   }
 }
 
-// If the same diagnostics count for each mistake, only one verdict is fair.
-proof fn same_fair(
-  hidden: Hidden,
-  hidden_again: Hidden,
-  first: Half,
-  first_again: Half,
-  second: Half,
-  second_again: Half,
-  without_first: Anyway,
-  without_first_again: Anyway,
-  without_second: Anyway,
-  without_second_again: Anyway,
-  together: [Diagnostic],
-  together_again: [Diagnostic],
-  slack: Int,
-) {
-  require is_reordering(first, first_again),
-    is_reordering(second, second_again),
-    is_permutation(together, together_again)
-  require every each: Diagnostic {
-    is_complaint(each, first) == is_complaint(each, first_again)
-      and answers(each, first, without_first, together, slack)
-        == answers(each, first_again, without_first_again, together_again, slack)
-  }
+proof fn same_ones_count(pair: PlantedPair, again: PlantedPair) {
+  require are_reorderings(pair, again), is_permutation(mapped_back(pair), mapped_back(again))
+  require is_permutation(due_to_first(pair), due_to_first(again))
+  require is_permutation(due_to_second(pair), due_to_second(again))
 
-  require every each: Diagnostic {
-    is_complaint(each, second) == is_complaint(each, second_again)
-      and answers(each, second, without_second, together, slack)
-        == answers(each, second_again, without_second_again, together_again, slack)
-  }
+  claim count_alike(pair, again)
+}
 
-  require is_fair(hidden, first, second, without_first, without_second, together, slack)
-  require is_fair(
-    hidden_again, first_again, second_again, without_first_again, without_second_again,
-    together_again, slack,
-  )
+// If the same diagnostics count for each mistake, only one verdict is right.
+proof fn same_verdict(hidden: Hidden, hidden_again: Hidden, pair: PlantedPair, again: PlantedPair) {
+  require are_reorderings(pair, again), is_permutation(mapped_back(pair), mapped_back(again))
+  require count_alike(pair, again)
+  require is_right_verdict(hidden, pair), is_right_verdict(hidden_again, again)
 
   claim hidden == hidden_again
 }

@@ -12,6 +12,7 @@ import ./recovery { Options, check, grade, join }
 import ./reports { Pair, Report }
 import ./rules { could_plant, could_plant_pair, has_true_singles, leads_to, pair_comes_to }
 import ./scoring { Recovery, fewer_is_better, lost_nodes, maps_to, share }
+import ./verdict_rules { second_start_in_broken }
 
 // Outside the edit, a token of the broken input is mapped back to the place that it came from.
 pub proof fn tokens_map_back(tokens: [Int], mistake: Mistake<Int>, at: Size) {
@@ -42,9 +43,7 @@ pub proof fn tokens_map_back_past_a_pair(
   spec other = site_of(second, tokens.size)
   spec broken = apply_all([first, second], tokens)
   spec position = position_without_pair(one, other, at)
-
-  // Where the second edit begins in the broken input.
-  spec moved = other.start - (one.end - one.start) + one.added
+  spec moved = second_start_in_broken(one, other)
 
   claim if at < broken.size
       and not (one.start <= at < one.start + one.added)

@@ -8,7 +8,7 @@ import ./baselines
 import ./checks { evidence_from, pairs_in, singles_in }
 import ./classing { mistake_class }
 import ./joining
-import ./judging { Half, default_slack, judge }
+import ./judging { Half, PlantedPair, default_slack, judge }
 import ./laws/verdicts { verdicts_are_borne_out }
 import ./mistakes { site_of }
 import ./pairing { choose_pairs }
@@ -241,17 +241,21 @@ fn grade_pairs<Token: Owned + Copy + Equal, E>(
 
     pair = Pair { input: subject.input, first: trials[i].mistake, second: trials[j].mistake }
     parsed = subject.parse_broken([pair.first, pair.second], parse)
-    first = half_of(subject, trials[i], parse)
-    second = half_of(subject, trials[j], parse)
-    verdict = judge(first, second, parsed.diagnostics, subject.tokens.size, options.pair_slack)
+    planted = PlantedPair {
+      first: half_of(subject, trials[i], parse),
+      second: half_of(subject, trials[j], parse),
+      in_broken: parsed.diagnostics,
+      input_size: subject.tokens.size,
+      slack: options.pair_slack,
+    }
+
+    verdict = judge(planted)
 
     // These are the two halves that the pair's verdict is true of.
-    proof verdicts_are_borne_out(
-      first, second, parsed.diagnostics, subject.tokens.size, options.pair_slack,
-    )
-    prove if is_ready { is_half(first, pair.first, subject.tokens, parse) }
-    prove if is_ready { is_half(second, pair.second, subject.tokens, parse) }
-    prove second.site.start - first.site.end >= options.pair_gap
+    proof verdicts_are_borne_out(planted)
+    prove if is_ready { is_half(planted.first, pair.first, subject.tokens, parse) }
+    prove if is_ready { is_half(planted.second, pair.second, subject.tokens, parse) }
+    prove planted.second.site.start - planted.first.site.end >= options.pair_gap
     prove if is_ready { pair_leads_to(pair, verdict, subject.tokens, options, parse) }
 
     match verdict {
@@ -288,7 +292,7 @@ fn half_of<Token: Owned + Copy + Equal, E>(
 ) -> Half fails E | Problem<Token> {
   claim if succeeds and leads_to(trial.mistake, trial.recovery, subject.tokens, parse) {
     is_half(result, trial.mistake, subject.tokens, parse)
-      and every each in result.complaints { result.diagnostics.has(each) }
+      and every each in result.complaints { result.alone_in_original.has(each) }
   }
 
   claim if succeeds { result.site == site_of(trial.mistake, subject.tokens.size) }
@@ -301,16 +305,16 @@ fn half_of<Token: Owned + Copy + Equal, E>(
       site,
       complaint_at: complaint.at,
       complaints: [complaint],
-      diagnostics: [complaint],
+      alone_in_original: [complaint],
     }
   }
 
   parsed = subject.parse_broken([trial.mistake], parse)
-  diagnostics =
+  alone_in_original =
     parsed.diagnostics.map(each => { Diagnostic { ..each, at: site.original_position(each.at) } })
 
   complaints = complaints_among(parsed.diagnostics, site)
-  Half { site, complaint_at: complaint.at, complaints, diagnostics }
+  Half { site, complaint_at: complaint.at, complaints, alone_in_original }
 }
 
 // A closer look at one mistake.
@@ -471,13 +475,21 @@ fn outcome_of<Token: Owned + Copy + Equal, E>(
   first = half_of(subject, Trial { input: pair.input, mistake: pair.first, recovery: one }, parse)
   second =
     half_of(subject, Trial { input: pair.input, mistake: pair.second, recovery: other }, parse)
-  verdict = judge(first, second, parsed.diagnostics, subject.tokens.size, slack)
+  planted = PlantedPair {
+    first,
+    second,
+    in_broken: parsed.diagnostics,
+    input_size: subject.tokens.size,
+    slack,
+  }
+
+  verdict = judge(planted)
 
   // These are the two halves that the pair's verdict is true of.
-  proof verdicts_are_borne_out(first, second, parsed.diagnostics, subject.tokens.size, slack)
-  prove if is_ready { is_half(first, pair.first, subject.tokens, parse) }
-  prove if is_ready { is_half(second, pair.second, subject.tokens, parse) }
-  prove if is_ready { second.site.start - first.site.end >= 1 }
+  proof verdicts_are_borne_out(planted)
+  prove if is_ready { is_half(planted.first, pair.first, subject.tokens, parse) }
+  prove if is_ready { is_half(planted.second, pair.second, subject.tokens, parse) }
+  prove if is_ready { planted.second.site.start - planted.first.site.end >= 1 }
   prove if is_ready {
     pair_leads_to(pair, verdict, subject.tokens, Options { pair_gap: 1, pair_slack: slack }, parse)
   }

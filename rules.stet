@@ -1,7 +1,7 @@
 // What it means for a report to be true of a parser. `grade` and `check` claim it in these terms.
 import ./checks { Check, CheckedMistake, CheckedPair }
 import ./classing { PairOutcome }
-import ./judging { Half, Hidden, judge }
+import ./judging { Half, Hidden, PlantedPair, judge }
 import ./mistakes { Mistake, apply_all, site_of }
 import ./parses { Diagnostic, Parse, is_inside }
 import ./planting { is_plantable, is_worth_planting }
@@ -90,7 +90,7 @@ pub spec fn is_half<Token: Owned + Copy + Equal, E>(
         .map(each => {
           Diagnostic { ..each, at: half.site.original_position(each.at) }
         })
-    and half.diagnostics == answer.diagnostics.map(each => {
+    and half.alone_in_original == answer.diagnostics.map(each => {
       Diagnostic { ..each, at: half.site.original_position(each.at) }
     })
 }
@@ -106,22 +106,19 @@ pub spec fn pair_leads_to<Token: Owned + Copy + Equal, E>(
 ) -> Bool {
   opaque
 
-  any first: Half {
-    any second: Half {
-      is_half(first, pair.first, tokens, parse)
-        and is_half(second, pair.second, tokens, parse)
-        and second.site.start - first.site.end >= options.pair_gap
-        and apply_all([pair.first, pair.second], tokens) returns _
-        and parse(apply_all([pair.first, pair.second], tokens)) returns answer
-        and is_inside(answer, apply_all([pair.first, pair.second], tokens).size)
-        and judge(first, second, answer.diagnostics, tokens.size, options.pair_slack) returns _
-        and judge(first, second, answer.diagnostics, tokens.size, options.pair_slack) == hidden
-        and if hidden is some(verdict) {
-          is_borne_out(verdict, first, second, answer.diagnostics)
-        } else {
-          true
-        }
-    }
+  any planted: PlantedPair {
+    is_half(planted.first, pair.first, tokens, parse)
+      and is_half(planted.second, pair.second, tokens, parse)
+      and planted.second.site.start - planted.first.site.end >= options.pair_gap
+      and planted.input_size == tokens.size
+      and planted.slack == options.pair_slack
+      and apply_all([pair.first, pair.second], tokens) returns _
+      and parse(apply_all([pair.first, pair.second], tokens)) returns answer
+      and is_inside(answer, apply_all([pair.first, pair.second], tokens).size)
+      and planted.in_broken == answer.diagnostics
+      and judge(planted) returns _
+      and judge(planted) == hidden
+      and if hidden is some(verdict) { is_borne_out(verdict, planted) } else { true }
   }
 }
 

@@ -94,12 +94,12 @@ pub fn complaints_among(diagnostics: [Diagnostic], site: Site) -> List<Diagnosti
 // Whether no other diagnostic is nearer to the site, and none that's as near is earlier.
 internal spec fn is_nearest(found: Diagnostic, diagnostics: [Diagnostic], site: Site) -> Bool {
   every each in diagnostics {
-    (gap_to(found, site), found.at) <= (gap_to(each, site), each.at)
+    (exact_distance_of(found, site), found.at) <= (exact_distance_of(each, site), each.at)
   }
 }
 
 // The same as distance_of, but it can't overflow, so proofs may apply it to any diagnostic.
-spec fn gap_to(diagnostic: Diagnostic, site: Site) -> Int {
+spec fn exact_distance_of(diagnostic: Diagnostic, site: Site) -> Int {
   past = diagnostic.at - (site.start + site.added)
   if past >= 0 {
     past

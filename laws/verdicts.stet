@@ -1,78 +1,69 @@
 // The rule for judging a pair does no harm.
-import ../judging { Anyway, Half, anyway_at, judge, position_without_pair }
+import ../judging { Half, PlantedPair, judge }
 import ../parses { Diagnostic }
-import ../verdict_rules { answers, is_borne_out, is_fair, is_own_complaint, may_be_repeat }
+import ../verdict_rules { counts_for, counts_for_first, counts_for_second, is_borne_out }
+import ../verdict_rules { is_own_complaint, is_right_verdict, mapped_back, may_be_repeat }
+import ../verdict_rules { repeats_at, second_start_in_broken }
 
 // The rule for judging never gives a verdict that isn't borne out.
-pub proof fn verdicts_are_borne_out(
-  first: Half,
-  second: Half,
-  diagnostics: [Diagnostic],
-  input_size: Size,
-  slack: Size,
-) {
-  claim if max(first.site.end, second.site.end) <= input_size
-      and (every each in first.complaints { first.diagnostics.has(each) })
-      and (every each in second.complaints { second.diagnostics.has(each) })
-      and judge(first, second, diagnostics, input_size, slack) returns verdict
-      and verdict is some(hidden) {
-    is_borne_out(hidden, first, second, diagnostics)
+pub proof fn verdicts_are_borne_out(pair: PlantedPair) {
+  spec first = pair.first
+  spec second = pair.second
+  spec is_sound = max(first.site.end, second.site.end) <= pair.input_size
+    and (every each in first.complaints { first.alone_in_original.has(each) })
+    and every each in second.complaints { second.alone_in_original.has(each) }
+
+  claim if is_sound and judge(pair) returns verdict and verdict is some(hidden) {
+    is_borne_out(hidden, pair)
   }
 
-  spec together = diagnostics.map(each => {
-    Diagnostic { ..each, at: position_without_pair(first.site, second.site, each.at) }
-  })
-
-  spec moved = second.site.start + first.site.added - (first.site.end - first.site.start)
-  if max(first.site.end, second.site.end) <= input_size
-      and (every each in first.complaints { first.diagnostics.has(each) })
-      and (every each in second.complaints { second.diagnostics.has(each) })
-      and judge(first, second, diagnostics, input_size, slack) returns verdict
-      and verdict is some(hidden) {
-    spec without_first = anyway_at(first.site, first.site.start, second, diagnostics, input_size)
-    spec without_second = anyway_at(second.site, moved, first, diagnostics, input_size)
-    prove is_fair(hidden, first, second, without_first, without_second, together, slack)
-    prove every found in together {
-      if is_own_complaint(found, first, second, together) {
-        answers(found, first, without_first, together, slack)
-          and (together.count(each => each == found) > 1
-            or not answers(found, second, without_second, together, slack))
+  if is_sound and judge(pair) returns verdict and verdict is some(hidden) {
+    spec in_original = mapped_back(pair)
+    spec at_first = repeats_at(first.site, first.site.start, second, pair)
+    spec at_second =
+      repeats_at(second.site, second_start_in_broken(first.site, second.site), first, pair)
+    prove is_right_verdict(hidden, pair)
+    prove every found in in_original {
+      if is_own_complaint(found, first, second, in_original) {
+        counts_for_first(found, pair)
+          and (in_original.count(each => each == found) > 1 or not counts_for_second(found, pair))
       }
     } by {
-      own_complaint_answers(found, first, second, without_first, without_second, together, slack)
+      own_complaint_counts(found, first, second, at_first, at_second, in_original, pair.slack)
     }
 
-    prove every found in together {
-      if is_own_complaint(found, second, first, together) {
-        answers(found, second, without_second, together, slack)
-          and (together.count(each => each == found) > 1
-            or not answers(found, first, without_first, together, slack))
+    prove every found in in_original {
+      if is_own_complaint(found, second, first, in_original) {
+        counts_for_second(found, pair)
+          and (in_original.count(each => each == found) > 1 or not counts_for_first(found, pair))
       }
     } by {
-      own_complaint_answers(found, second, first, without_second, without_first, together, slack)
+      own_complaint_counts(found, second, first, at_second, at_first, in_original, pair.slack)
     }
   }
 }
 
 // Such a complaint counts for its own mistake, and the other can't take the only copy.
-proof fn own_complaint_answers(
+proof fn own_complaint_counts(
   found: Diagnostic,
   half: Half,
   other: Half,
-  without_half: Anyway,
-  without_other: Anyway,
-  together: [Diagnostic],
+  repeats_at_half: [Diagnostic],
+  repeats_at_other: [Diagnostic],
+  in_original: [Diagnostic],
   slack: Int,
 ) {
   require slack >= 0
-  require without_half.alone == other.diagnostics, without_other.alone == half.diagnostics
-  require every each in without_half.repeats { may_be_repeat(each, half.site, other) }
-  require every each in half.complaints { half.diagnostics.has(each) }
-  require every each in other.complaints { other.diagnostics.has(each) }
+  require every each in repeats_at_half { may_be_repeat(each, half.site, other) }
+  require every each in half.complaints { half.alone_in_original.has(each) }
+  require every each in other.complaints { other.alone_in_original.has(each) }
 
-  claim if is_own_complaint(found, half, other, together) {
-    answers(found, half, without_half, together, slack)
-      and (together.count(each => each == found) > 1
-        or not answers(found, other, without_other, together, slack))
+  spec due_to_half = half.alone_in_original + repeats_at_other
+  spec due_to_other = other.alone_in_original + repeats_at_half
+
+  claim if is_own_complaint(found, half, other, in_original) {
+    counts_for(found, half, due_to_other, in_original, slack)
+      and (in_original.count(each => each == found) > 1
+        or not counts_for(found, other, due_to_half, in_original, slack))
   }
 }
