@@ -1,7 +1,8 @@
 // Lays a check out for a person to read.
 import unicode { format_table }
 import ./checks { Check, CheckedMistake, Evidence, Scores }
-import ./classing { Class, PairOutcome, has_lost_its_tree }
+import ./classing { Class, has_lost_its_tree }
+import ./judging { PairOutcome }
 import ./mistakes { Kind }
 import ./printing { excerpt, left_out, listing, located, visible }
 import ./scoring { Recovery, perfect_score }

@@ -1,7 +1,8 @@
 // The results of checking a parser against a baseline.
 import ./check_printing { check_text }
-import ./classing { Class, PairOutcome, is_newly_hidden, is_worse_in_a_measure, mistake_class }
+import ./classing { Class, is_newly_hidden, is_worse_in_a_measure, mistake_class }
 import ./classing { pair_class }
+import ./judging { PairOutcome }
 import ./mistakes { Kind, Mistake, Site }
 import ./parses { Diagnostic, Node, Parse }
 import ./reports { Pair, Report }

@@ -1,5 +1,5 @@
 // Classes the change in how a mistake or a pair is handled, between two versions of a parser.
-import ./judging { Hidden }
+import ./judging { Hidden, PairOutcome }
 import ./scoring { Recovery }
 
 // Only a pair can be unpaired.
@@ -12,9 +12,6 @@ pub table Class  | passes: Bool | words: Str {
   newly_rejected | false        | "newly rejected"
   unpaired       | false        | "unpaired"
 }
-
-// A pair is unpaired if either of its mistakes draws no complaint alone.
-pub type PairOutcome = hidden(Hidden) | accepted | unpaired
 
 // A recovery is none if that version accepts the edit.
 pub fn mistake_class(before: Recovery?, after: Recovery?) -> Class {

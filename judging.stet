@@ -12,6 +12,9 @@ pub const default_slack = 2
 // Which of a pair's mistakes drew no complaint of its own.
 pub type Hidden = neither | first | second | both
 
+// A pair is unpaired if either of its mistakes draws no complaint alone.
+pub type PairOutcome = hidden(Hidden) | accepted | unpaired
+
 // One mistake of a pair, and what it drew when it was planted alone, at positions in the original.
 pub data Half {
   site: Site,
@@ -29,12 +32,18 @@ pub data PlantedPair {
   slack: Size,
 }
 
-// Returns none if the parser accepted the pair.
-pub fn judge(pair: PlantedPair) -> Hidden? {
-  claim (result is none) == pair.in_broken.is_empty()
-  claim if result is some(hidden) { is_right_verdict(hidden, pair) }
+pub fn judge(pair: PlantedPair) -> PairOutcome {
+  claim if pair.in_broken.is_empty() {
+    result == :accepted
+  } else {
+    result is :hidden(hidden) and is_right_verdict(hidden, pair)
+  }
 
-  if pair.in_broken.is_empty() { return none }
+  if pair.in_broken.is_empty() { :accepted } else { :hidden(which_hidden(pair)) }
+}
+
+fn which_hidden(pair: PlantedPair) -> Hidden {
+  claim is_right_verdict(result, pair)
 
   first = pair.first
   second = pair.second

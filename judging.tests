@@ -1,3 +1,4 @@
+// Returns none if the pair was accepted.
 fn judged(
   first: Half,
   second: Half,
@@ -5,7 +6,11 @@ fn judged(
   input_size: Size,
   slack: Size,
 ) -> Hidden? {
-  judge(PlantedPair { first, second, in_broken, input_size, slack })
+  match judge(PlantedPair { first, second, in_broken, input_size, slack }) {
+    :hidden(hidden) => hidden
+    :accepted => none
+    :unpaired => panic("both halves draw a complaint")
+  }
 }
 
 // Tokens 5 and 20 of 30 are deleted, so the mistakes are at 5 and 19 in the broken input.

@@ -1,11 +1,10 @@
 // The order of a parser's diagnostics decides nothing. This file is only here to prove that.
-import ./classing { PairOutcome }
-import ./judging { Half, Hidden, PlantedPair, judge }
+import ./judging { Half, Hidden, PairOutcome, PlantedPair, judge }
 import ./mistakes { Mistake, Site, apply_all, site_of }
 import ./parses { Diagnostic, Node, Parse }
 import ./recovery { Options, check, grade }
 import ./reports { Pair }
-import ./rules { is_half, leads_to, pair_comes_to }
+import ./rules { is_half, leads_to, pair_leads_to }
 import ./scoring { Recovery, is_nearest, measure }
 import ./verdict_rules { counts_for_first, counts_for_second, due_to_first, due_to_second }
 import ./verdict_rules { is_complaint, is_repeat, is_right_verdict, mapped_back, repeats_at }
@@ -114,8 +113,8 @@ proof fn same_outcome(
   reordered: fn([Int]) -> Parse,
 ) {
   require only_reorders(parse, reordered), before != :unpaired
-  require pair_comes_to(pair, before, tokens, slack, parse),
-    pair_comes_to(pair, after, tokens, slack, reordered)
+  require pair_leads_to(pair, before, tokens, slack, parse),
+    pair_leads_to(pair, after, tokens, slack, reordered)
 
   claim before == after
 
@@ -196,8 +195,8 @@ proof fn order_changes_no_verdict(pair: PlantedPair, again: PlantedPair) {
 
   if judge(pair) returns verdict
       and judge(again) returns verdict_again
-      and verdict is some(hidden)
-      and verdict_again is some(hidden_again) {
+      and verdict is :hidden(hidden)
+      and verdict_again is :hidden(hidden_again) {
     spec first = pair.first.site
     spec second = pair.second.site
     same_mapped_back(pair, again)

@@ -1,16 +1,16 @@
 // Laws that relate several functions. This file is only here for its proofs.
-import ./classing { PairOutcome, mistake_class }
+import ./classing { mistake_class }
 import ./join_rules {
   Contents, contents, first_chosen_slack, followed_by, has_tidy_slacks, in_turn,
 }
 import ./join_rules { are_below, is_well_numbered, shifted, slacks_of }
-import ./judging { default_slack, position_without_pair }
+import ./judging { PairOutcome, default_slack, position_without_pair }
 import ./mistakes { Mistake, apply_all, site_of }
 import ./parses { Node, Parse }
 import ./planting { is_worth_planting }
 import ./recovery { Options, check, grade, join }
 import ./reports { Pair, Report }
-import ./rules { could_plant, could_plant_pair, has_true_singles, leads_to, pair_comes_to }
+import ./rules { could_plant, could_plant_pair, has_true_singles, leads_to, pair_leads_to }
 import ./scoring { Recovery, fewer_is_better, lost_nodes, maps_to, share }
 import ./verdict_rules { second_start_in_broken }
 
@@ -247,7 +247,7 @@ pub proof fn outcomes_are_the_new_parsers(
       leads_to(each.mistake, each.after, inputs[each.input], new_parse)
     })
       and every each in checked.pairs {
-        pair_comes_to(each.pair, each.after, inputs[each.pair.input], options.pair_slack, new_parse)
+        pair_leads_to(each.pair, each.after, inputs[each.pair.input], options.pair_slack, new_parse)
       }
   }
 }
@@ -417,7 +417,7 @@ spec fn is_own_pair(
   parse: fn([Int]) -> Parse,
 ) -> Bool {
   pair.input < report.inputs.size
-    and pair_comes_to(pair, outcome, report.inputs[pair.input], report.slack_of(pair.input), parse)
+    and pair_leads_to(pair, outcome, report.inputs[pair.input], report.slack_of(pair.input), parse)
 }
 
 // The next three laws say that a parser is the same against any join of its own reports, whatever

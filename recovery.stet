@@ -8,20 +8,19 @@ import ./baselines
 import ./checks { evidence_from, pairs_in, singles_in }
 import ./classing { mistake_class }
 import ./joining
-import ./judging { Half, PlantedPair, default_slack, judge }
-import ./laws/verdicts { verdicts_are_borne_out }
+import ./judging { default_slack }
 import ./mistakes { site_of }
+import ./pair_trials { outcome_of }
 import ./pairing { choose_pairs }
 import ./parses
 import ./planting { choose_mistakes, is_worth_planting, tokens_to_insert }
 import ./ranking
 import ./reports { record_mistake }
 import ./rules { adds_singles, always_answers, are_distant, covers, covers_pairs }
-import ./rules { has_true_pairs, has_true_singles, is_half, is_pair_reported, is_reported }
-import ./rules { is_subject, is_valid, leads_to, pair_leads_to }
-import ./rules { could_plant, could_plant_pair, has_true_outcomes, has_true_recoveries, mirrors }
-import ./rules { pair_comes_to }
-import ./scoring { complaints_among, lost_nodes, measure }
+import ./rules { has_true_pairs, has_true_singles, is_pair_reported, is_reported }
+import ./rules { is_subject, is_valid, leads_to }
+import ./rules { could_plant, has_true_outcomes, has_true_recoveries, mirrors }
+import ./scoring { lost_nodes, measure }
 import ./subjects { Subject, subject_of }
 
 pub type Score = scoring.Score
@@ -53,7 +52,7 @@ pub type CheckedPair<Token: Owned> = checks.CheckedPair<Token>
 pub type Evidence = checks.Evidence
 pub type Scores = checks.Scores
 pub type Class = classing.Class
-pub type PairOutcome = classing.PairOutcome
+pub type PairOutcome = judging.PairOutcome
 
 // What is refused.
 pub type Problem<Token: Owned> = subjects.Problem<Token>
@@ -240,27 +239,13 @@ fn grade_pairs<Token: Owned + Copy + Equal, E>(
     }
 
     pair = Pair { input: subject.input, first: trials[i].mistake, second: trials[j].mistake }
-    parsed = subject.parse_broken([pair.first, pair.second], parse)
-    planted = PlantedPair {
-      first: half_of(subject, trials[i], parse),
-      second: half_of(subject, trials[j], parse),
-      in_broken: parsed.diagnostics,
-      input_size: subject.tokens.size,
-      slack: options.pair_slack,
-    }
-
-    verdict = judge(planted)
-
-    // These are the two halves that the pair's verdict is true of.
-    proof verdicts_are_borne_out(planted)
-    prove if is_ready { is_half(planted.first, pair.first, subject.tokens, parse) }
-    prove if is_ready { is_half(planted.second, pair.second, subject.tokens, parse) }
-    prove planted.second.site.start - planted.first.site.end >= options.pair_gap
-    prove if is_ready { pair_leads_to(pair, verdict, subject.tokens, options, parse) }
-
-    match verdict {
-      some(hidden) => report.pairs.push(PairTrial { pair, hidden })
-      none => report.accepted_pairs.push(pair)
+    outcome =
+      outcome_of(subject, pair, trials[i].recovery, trials[j].recovery, options.pair_slack, parse)
+    prove are_distant(pair.first, pair.second, options.pair_gap)
+    match outcome {
+      :hidden(hidden) => report.pairs.push(PairTrial { pair, hidden })
+      :accepted => report.accepted_pairs.push(pair)
+      :unpaired => panic("a trial's mistake draws a complaint alone")
     }
   }
 
@@ -281,40 +266,6 @@ fn grade_pairs<Token: Owned + Copy + Equal, E>(
       }
     }
   }
-}
-
-// A trial only counts its false errors, since there can be one for each token. So if it had any,
-// this parses it again to find them.
-fn half_of<Token: Owned + Copy + Equal, E>(
-  subject: Subject<Token>,
-  trial: Trial<Token>,
-  parse: fn([Token]) -> Parse fails E,
-) -> Half fails E | Problem<Token> {
-  claim if succeeds and leads_to(trial.mistake, trial.recovery, subject.tokens, parse) {
-    is_half(result, trial.mistake, subject.tokens, parse)
-      and every each in result.complaints { result.alone_in_original.has(each) }
-  }
-
-  claim if succeeds { result.site == site_of(trial.mistake, subject.tokens.size) }
-  claim if always_answers(parse) { succeeds }
-
-  site = site_of(trial.mistake, subject.tokens.size)
-  complaint = trial.recovery.complaint
-  if trial.recovery.false_errors == 0 {
-    return Half {
-      site,
-      complaint_at: complaint.at,
-      complaints: [complaint],
-      alone_in_original: [complaint],
-    }
-  }
-
-  parsed = subject.parse_broken([trial.mistake], parse)
-  alone_in_original =
-    parsed.diagnostics.map(each => { Diagnostic { ..each, at: site.original_position(each.at) } })
-
-  complaints = complaints_among(parsed.diagnostics, site)
-  Half { site, complaint_at: complaint.at, complaints, alone_in_original }
 }
 
 // A closer look at one mistake.
@@ -452,47 +403,4 @@ fn check_mistake<Token: Owned + Copy + Equal, E>(
   }
 
   CheckedMistake { input: subject.input, mistake, before, after, evidence }
-}
-
-// Plants a pair, given how the parser recovers from each of its mistakes alone.
-fn outcome_of<Token: Owned + Copy + Equal, E>(
-  subject: Subject<Token>,
-  pair: Pair<Token>,
-  first_alone: Recovery?,
-  second_alone: Recovery?,
-  slack: Size,
-  parse: fn([Token]) -> Parse fails E,
-) -> PairOutcome fails E | Problem<Token> {
-  spec is_ready = could_plant_pair(pair, subject.tokens)
-    and leads_to(pair.first, first_alone, subject.tokens, parse)
-    and leads_to(pair.second, second_alone, subject.tokens, parse)
-
-  claim if succeeds and is_ready { pair_comes_to(pair, result, subject.tokens, slack, parse) }
-  claim if always_answers(parse) { succeeds }
-
-  parsed = subject.parse_broken([pair.first, pair.second], parse)
-  (some(one), some(other)) = (first_alone, second_alone) else return :unpaired
-  first = half_of(subject, Trial { input: pair.input, mistake: pair.first, recovery: one }, parse)
-  second =
-    half_of(subject, Trial { input: pair.input, mistake: pair.second, recovery: other }, parse)
-  planted = PlantedPair {
-    first,
-    second,
-    in_broken: parsed.diagnostics,
-    input_size: subject.tokens.size,
-    slack,
-  }
-
-  verdict = judge(planted)
-
-  // These are the two halves that the pair's verdict is true of.
-  proof verdicts_are_borne_out(planted)
-  prove if is_ready { is_half(planted.first, pair.first, subject.tokens, parse) }
-  prove if is_ready { is_half(planted.second, pair.second, subject.tokens, parse) }
-  prove if is_ready { planted.second.site.start - planted.first.site.end >= 1 }
-  prove if is_ready {
-    pair_leads_to(pair, verdict, subject.tokens, Options { pair_gap: 1, pair_slack: slack }, parse)
-  }
-
-  if verdict is some(hidden) { :hidden(hidden) } else { :accepted }
 }

@@ -1,7 +1,6 @@
 // What it means for a report to be true of a parser. `grade` and `check` claim it in these terms.
 import ./checks { Check, CheckedMistake, CheckedPair }
-import ./classing { PairOutcome }
-import ./judging { Half, Hidden, PlantedPair, judge }
+import ./judging { Half, PairOutcome, PlantedPair, judge }
 import ./mistakes { Mistake, apply_all, site_of }
 import ./parses { Diagnostic, Parse, is_inside }
 import ./planting { is_plantable, is_worth_planting }
@@ -95,47 +94,60 @@ pub spec fn is_half<Token: Owned + Copy + Equal, E>(
     })
 }
 
-// Whether both mistakes draw a complaint alone, are far apart, and get this verdict together. With
-// no verdict, that's whether the parser accepts them.
+// Whether planting the pair, and judging it with this slack, leads to this outcome.
 pub spec fn pair_leads_to<Token: Owned + Copy + Equal, E>(
   pair: Pair<Token>,
-  hidden: Hidden?,
+  outcome: PairOutcome,
   tokens: [Token],
-  options: Options,
+  slack: Size,
   parse: fn([Token]) -> Parse fails E,
 ) -> Bool {
   opaque
 
+  if outcome == :unpaired {
+    return leads_to(pair.first, none, tokens, parse) or leads_to(pair.second, none, tokens, parse)
+  }
+
   any planted: PlantedPair {
     is_half(planted.first, pair.first, tokens, parse)
       and is_half(planted.second, pair.second, tokens, parse)
-      and planted.second.site.start - planted.first.site.end >= options.pair_gap
+      and planted.first.site.end < planted.second.site.start
       and planted.input_size == tokens.size
-      and planted.slack == options.pair_slack
+      and planted.slack == slack
       and apply_all([pair.first, pair.second], tokens) returns _
       and parse(apply_all([pair.first, pair.second], tokens)) returns answer
       and is_inside(answer, apply_all([pair.first, pair.second], tokens).size)
       and planted.in_broken == answer.diagnostics
       and judge(planted) returns _
-      and judge(planted) == hidden
-      and if hidden is some(verdict) { is_borne_out(verdict, planted) } else { true }
+      and judge(planted) == outcome
+      and if outcome is :hidden(hidden) { is_borne_out(hidden, planted) } else { true }
   }
 }
 
-// Whether each judged pair and each accepted pair is what planting it leads to.
+// Whether each pair's mistakes are far apart, and planting them leads to what the report says.
 pub spec fn has_true_pairs<Token: Owned + Copy + Equal, E>(
   report: Report<Token>,
   options: Options,
   parse: fn([Token]) -> Parse fails E,
 ) -> Bool {
   (every trial in report.pairs {
-    trial.pair.input < report.inputs.size
-      and pair_leads_to(trial.pair, trial.hidden, report.inputs[trial.pair.input], options, parse)
+    is_true_pair(trial.pair, :hidden(trial.hidden), report.inputs, options, parse)
   })
     and every pair in report.accepted_pairs {
-      pair.input < report.inputs.size
-        and pair_leads_to(pair, none, report.inputs[pair.input], options, parse)
+      is_true_pair(pair, :accepted, report.inputs, options, parse)
     }
+}
+
+spec fn is_true_pair<Token: Owned + Copy + Equal, E>(
+  pair: Pair<Token>,
+  outcome: PairOutcome,
+  inputs: [List<Token>],
+  options: Options,
+  parse: fn([Token]) -> Parse fails E,
+) -> Bool {
+  pair.input < inputs.size
+    and are_distant(pair.first, pair.second, options.pair_gap)
+    and pair_leads_to(pair, outcome, inputs[pair.input], options.pair_slack, parse)
 }
 
 pub spec fn is_reported<Token: Owned + Equal>(
@@ -264,23 +276,6 @@ pub spec fn could_plant_pair<Token: Owned + Equal>(pair: Pair<Token>, tokens: [T
     and are_distant(pair.first, pair.second, 1)
 }
 
-// Whether a check gives a pair the outcome that grading it with this slack would.
-pub spec fn pair_comes_to<Token: Owned + Copy + Equal, E>(
-  pair: Pair<Token>,
-  outcome: PairOutcome,
-  tokens: [Token],
-  slack: Size,
-  parse: fn([Token]) -> Parse fails E,
-) -> Bool {
-  options = Options { pair_gap: 1, pair_slack: slack }
-  match outcome {
-    :hidden(hidden) => pair_leads_to(pair, hidden, tokens, options, parse)
-    :accepted => pair_leads_to(pair, none, tokens, options, parse)
-    :unpaired =>
-      leads_to(pair.first, none, tokens, parse) or leads_to(pair.second, none, tokens, parse)
-  }
-}
-
 // Whether each new recovery in a check is what planting its mistake leads to.
 pub spec fn has_true_recoveries<Token: Owned + Copy + Equal, E>(
   mistakes: [CheckedMistake<Token>],
@@ -307,7 +302,7 @@ pub spec fn has_true_outcomes<Token: Owned + Copy + Equal, E>(
     spec input = each.pair.input
     input < baseline.inputs.size
       and if could_plant_pair(each.pair, baseline.inputs[input]) {
-        pair_comes_to(
+        pair_leads_to(
           each.pair,
           each.after,
           baseline.inputs[input],

@@ -13,11 +13,11 @@ pub proof fn verdicts_are_borne_out(pair: PlantedPair) {
     and (every each in first.complaints { first.alone_in_original.has(each) })
     and every each in second.complaints { second.alone_in_original.has(each) }
 
-  claim if is_sound and judge(pair) returns verdict and verdict is some(hidden) {
+  claim if is_sound and judge(pair) returns outcome and outcome is :hidden(hidden) {
     is_borne_out(hidden, pair)
   }
 
-  if is_sound and judge(pair) returns verdict and verdict is some(hidden) {
+  if is_sound and judge(pair) returns outcome and outcome is :hidden(hidden) {
     spec in_original = mapped_back(pair)
     spec at_first = repeats_at(first.site, first.site.start, second, pair)
     spec at_second =
