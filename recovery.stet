@@ -1,27 +1,26 @@
 // Grades how well a parser recovers from mistakes, by planting them in valid inputs.
+//
+// This is all that a caller imports: the types, and then `grade`, `inspect`, `join`,
+// `read_baseline` and `check`.
 
 pub module
 
 import json { Json }
-import random { Rng }
 import ./baselines
-import ./checks { evidence_from, pairs_in, singles_in }
-import ./classing { mistake_class }
+import ./checking
+import ./checks
+import ./classing
+import ./grading
 import ./joining
 import ./judging { default_slack }
 import ./mistakes { site_of }
-import ./pair_trials { outcome_of }
-import ./pairing { choose_pairs }
+import ./pairing
 import ./parses
-import ./planting { choose_mistakes, is_worth_planting, tokens_to_insert }
 import ./ranking
-import ./reports { record_mistake }
-import ./rules { adds_singles, always_answers, are_distant, covers, covers_pairs }
-import ./rules { has_true_pairs, has_true_singles, is_pair_reported, is_reported }
-import ./rules { is_subject, is_valid, leads_to }
-import ./rules { could_plant, has_true_outcomes, has_true_recoveries, mirrors }
+import ./reports
+import ./rules { always_answers, are_valid, is_true_check, is_true_report, is_valid }
 import ./scoring { lost_nodes, measure }
-import ./subjects { Subject, subject_of }
+import ./subjects { subject_of }
 
 pub type Score = scoring.Score
 
@@ -85,187 +84,11 @@ pub fn grade<Token: Owned + Copy + Key, E>(
   insertions: [Token]? = none,
   parse: fn([Token]) -> Parse fails E,
 ) -> Report<Token> fails E | Problem<Token> {
-  // A report is of valid inputs, and all that it lists is true of the parser.
-  claim if succeeds {
-    identical(result.inputs, inputs) and every tokens in inputs { is_valid(tokens, parse) }
-  }
+  // The report is true of the parser, and nothing is refused needlessly.
+  claim if succeeds { is_true_report(result, inputs, options, insertions, parse) }
+  claim if always_answers(parse) and are_valid(inputs, parse) { succeeds }
 
-  claim if succeeds {
-    result.pair_slack == options.pair_slack and result.input_slacks.is_empty()
-  }
-
-  claim if succeeds {
-    has_true_singles(result, parse) and has_true_pairs(result, options, parse)
-  }
-
-  // No mistake is left out unless the caller asked for a sample, and nothing is refused needlessly.
-  claim if succeeds and options.mistakes_per_kind is none {
-    covers(result, inputs.size, tokens_to_insert(inputs, insertions))
-  }
-
-  claim if succeeds and options.pairs_per_input is none {
-    covers_pairs(result, inputs.size, options.pair_gap)
-  }
-
-  claim if always_answers(parse) and (every tokens in inputs { is_valid(tokens, parse) }) {
-    succeeds
-  }
-
-  checked = subjects_of(inputs, parse)
-  alphabet = tokens_to_insert(inputs, insertions)
-  var report = Report<Token> { inputs, pair_slack: options.pair_slack }
-  for done, subject in checked {
-    // The report is true so far, and has all the mistakes of the inputs that are done.
-    invariant has_true_singles(report, parse) and has_true_pairs(report, options, parse)
-    invariant if options.mistakes_per_kind is none { covers(report, done, alphabet) }
-
-    // It has all their pairs too, and no trials of any other input.
-    invariant every trial in report.trials { trial.input < done }
-    invariant if options.pairs_per_input is none { covers_pairs(report, done, options.pair_gap) }
-
-    var rng = random.stream(options.seed, subject.input)
-    earlier_trials = report.trials.size
-    chosen = choose_mistakes(subject.tokens, alphabet, options.mistakes_per_kind, edit rng)
-    grade_singles(edit report, subject, chosen, parse)
-    prove every at, trial in report.trials { (at >= earlier_trials) == (trial.input == done) }
-    grade_pairs(edit report, subject, earlier_trials, options, edit rng, parse)
-  }
-
-  report
-}
-
-// Every input is checked first, so that a bad one is reported before the long work begins.
-fn subjects_of<Token: Owned + Copy, E>(
-  inputs: [List<Token>],
-  parse: fn([Token]) -> Parse fails E,
-) -> List<Subject<Token>> fails E | Problem<Token> {
-  claim if succeeds {
-    result.size == inputs.size
-      and (every at, each in result { each.input == at and is_subject(each, inputs, parse) })
-      and every tokens in inputs { is_valid(tokens, parse) }
-  }
-
-  claim if (every tokens in inputs { is_valid(tokens, parse) }) { succeeds }
-
-  var checked = List<Subject<Token>>()
-  for input, tokens in inputs {
-    invariant checked.size == input
-    invariant every at, each in checked { each.input == at and is_subject(each, inputs, parse) }
-
-    checked.push(subject_of(input, tokens, parse))
-  }
-
-  checked
-}
-
-// The claims here and on grade_pairs have conditions in place of a `proved require`. An importer
-// would have to prove that too, which it can't if its parser edits anything, even a counter.
-fn grade_singles<Token: Owned + Copy + Equal, E>(
-  edit report: Report<Token>,
-  subject: Subject<Token>,
-  chosen: [Mistake<Token>],
-  parse: fn([Token]) -> Parse fails E,
-) fails E | Problem<Token> {
-  spec before = old report
-  spec is_ready = is_subject(subject, before.inputs, parse)
-    and has_true_singles(before, parse)
-    and every each in chosen {
-      each.fits(subject.tokens.size) and is_worth_planting(each, subject.tokens)
-    }
-
-  claim adds_singles(before, report, subject.input)
-  claim if succeeds {
-    every each in chosen { is_reported(report, subject.input, each) }
-  }
-
-  claim if succeeds and is_ready { has_true_singles(report, parse) }
-  claim if always_answers(parse) { succeeds }
-
-  for mistake in chosen {
-    record_mistake(edit report, subject, mistake, subject.parse_broken([mistake], parse))
-  }
-}
-
-// Pairs up the subject's trials, which are those in the report from first_trial on. An accepted
-// edit isn't among them, since it has no complaint to hide.
-fn grade_pairs<Token: Owned + Copy + Equal, E>(
-  edit report: Report<Token>,
-  subject: Subject<Token>,
-  first_trial: Size,
-  options: Options,
-  edit rng: Rng,
-  parse: fn([Token]) -> Parse fails E,
-) fails E | Problem<Token> {
-  spec before = old report
-  spec is_ready = is_subject(subject, before.inputs, parse)
-    and has_true_singles(before, parse)
-    and has_true_pairs(before, options, parse)
-    and every at, trial in before.trials { at < first_trial or trial.input == subject.input }
-
-  claim identical(before, Report {
-    ..report,
-    pairs: before.pairs,
-    accepted_pairs: before.accepted_pairs,
-  })
-
-  claim if succeeds and is_ready { has_true_pairs(report, options, parse) }
-  claim if always_answers(parse) { succeeds }
-
-  // Earlier pairs stay, and without a limit every distant one is added.
-  claim before.pairs.is_prefix_of(report.pairs)
-    and before.accepted_pairs.is_prefix_of(report.accepted_pairs)
-  claim if succeeds and options.pairs_per_input is none {
-    every i in first_trial..before.trials.size {
-      every j in first_trial..before.trials.size {
-        if are_distant(before.trials[i].mistake, before.trials[j].mistake, options.pair_gap) {
-          is_pair_reported(
-            report,
-            subject.input,
-            before.trials[i].mistake,
-            before.trials[j].mistake,
-          )
-        }
-      }
-    }
-  }
-
-  trials = report.trials[first_trial..]
-  sites = trials.map(trial => site_of(trial.mistake, subject.tokens.size))
-  chosen = choose_pairs(sites, options.pair_gap, options.pairs_per_input, edit rng)
-  for done, (i, j) in chosen {
-    invariant if is_ready { has_true_pairs(report, options, parse) }
-    invariant every (one, other) in chosen[..done] {
-      is_pair_reported(report, subject.input, trials[one].mistake, trials[other].mistake)
-    }
-
-    pair = Pair { input: subject.input, first: trials[i].mistake, second: trials[j].mistake }
-    outcome =
-      outcome_of(subject, pair, trials[i].recovery, trials[j].recovery, options.pair_slack, parse)
-    prove are_distant(pair.first, pair.second, options.pair_gap)
-    match outcome {
-      :hidden(hidden) => report.pairs.push(PairTrial { pair, hidden })
-      :accepted => report.accepted_pairs.push(pair)
-      :unpaired => panic("a trial's mistake draws a complaint alone")
-    }
-  }
-
-  // Distant mistakes have distant sites, so they were chosen.
-  prove every i in 0..trials.size {
-    every j in 0..trials.size {
-      if are_distant(trials[i].mistake, trials[j].mistake, options.pair_gap) {
-        sites[j].start - sites[i].end >= options.pair_gap
-      }
-    }
-  }
-
-  prove every i in 0..trials.size {
-    every j in 0..trials.size {
-      if options.pairs_per_input is none
-          and are_distant(trials[i].mistake, trials[j].mistake, options.pair_gap) {
-        is_pair_reported(report, subject.input, trials[i].mistake, trials[j].mistake)
-      }
-    }
-  }
+  grading.graded(inputs, options, insertions, parse)
 }
 
 // A closer look at one mistake.
@@ -330,77 +153,9 @@ pub fn check<Token: Owned + Copy + Key, E>(
   baseline: Report<Token>,
   parse: fn([Token]) -> Parse fails E,
 ) -> Check<Token> fails E | Problem<Token> {
-  // Each of the baseline's mistakes and pairs is there once, and its new outcome is the parser's.
-  claim if succeeds { mirrors(result, baseline) }
-  claim if succeeds {
-    has_true_recoveries(result.mistakes, baseline.inputs, parse)
-      and has_true_outcomes(result.pairs, baseline, parse)
-  }
+  // The check is true of the baseline and the parser, and nothing is refused needlessly.
+  claim if succeeds { is_true_check(result, baseline, parse) }
+  claim if always_answers(parse) and are_valid(baseline.inputs, parse) { succeeds }
 
-  // It refuses an input that isn't valid, and refuses nothing needlessly.
-  claim if succeeds {
-    every tokens in baseline.inputs { is_valid(tokens, parse) }
-  }
-
-  claim if always_answers(parse) and (every tokens in baseline.inputs { is_valid(tokens, parse) }) {
-    succeeds
-  }
-
-  valid = subjects_of(baseline.inputs, parse)
-  old_singles = singles_in(baseline)
-  var singles = List<CheckedMistake<Token>>()
-  for done, (input, mistake, before) in old_singles {
-    invariant singles.size == done and has_true_recoveries(singles, baseline.inputs, parse)
-    invariant every at, each in singles {
-      (each.input, each.mistake, each.before) == old_singles[at]
-    }
-
-    singles.push(check_mistake(valid[input], mistake, before, parse))
-  }
-
-  alone = Map.of(singles, each => ((each.input, each.mistake), each.after))
-  old_pairs = pairs_in(baseline)
-  var pairs = List<CheckedPair<Token>>()
-  for done, (pair, before) in old_pairs {
-    invariant pairs.size == done and has_true_outcomes(pairs, baseline, parse)
-    invariant every at, each in pairs { (each.pair, each.before) == old_pairs[at] }
-
-    first = alone.get((pair.input, pair.first)) else panic("a pair's mistakes are in its report")
-    second = alone.get((pair.input, pair.second)) else panic("a pair's mistakes are in its report")
-    after = outcome_of(valid[pair.input], pair, first, second, baseline.slack_of(pair.input), parse)
-    pairs.push(CheckedPair { pair, before, after })
-  }
-
-  Check { inputs: baseline.inputs, mistakes: singles, pairs }
-}
-
-fn check_mistake<Token: Owned + Copy + Equal, E>(
-  subject: Subject<Token>,
-  mistake: Mistake<Token>,
-  before: Recovery?,
-  parse: fn([Token]) -> Parse fails E,
-) -> CheckedMistake<Token> fails E | Problem<Token> {
-  claim if succeeds {
-    result.input == subject.input and result.mistake == mistake and result.before == before
-  }
-
-  claim if succeeds
-      and could_plant(mistake, subject.tokens)
-      and parse(subject.tokens) returns whole
-      and whole.nodes == subject.nodes {
-    leads_to(mistake, result.after, subject.tokens, parse)
-  }
-
-  claim if always_answers(parse) { succeeds }
-
-  site = site_of(mistake, subject.tokens.size)
-  parsed = subject.parse_broken([mistake], parse)
-  after = measure(subject.nodes, site, parsed)
-  evidence = if mistake_class(before, after) is :worse | :mixed {
-    evidence_from(subject.nodes, site, parsed)
-  } else {
-    none
-  }
-
-  CheckedMistake { input: subject.input, mistake, before, after, evidence }
+  checking.checked(baseline, parse)
 }

@@ -3,12 +3,53 @@ import ./checks { Check, CheckedMistake, CheckedPair }
 import ./judging { Half, PairOutcome, PlantedPair, judge }
 import ./mistakes { Mistake, apply_all, site_of }
 import ./parses { Diagnostic, Parse, is_inside }
-import ./planting { is_plantable, is_worth_planting }
+import ./planting { is_plantable, is_worth_planting, tokens_to_insert }
 import ./recovery { Options }
 import ./reports { Pair, Report }
 import ./scoring { Recovery, is_nearest, measure }
 import ./subjects { Subject }
 import ./verdict_rules { is_borne_out }
+
+// What `grade` claims of its report.
+pub spec fn is_true_report<Token: Owned + Copy + Key, E>(
+  report: Report<Token>,
+  inputs: [List<Token>],
+  options: Options,
+  insertions: [Token]?,
+  parse: fn([Token]) -> Parse fails E,
+) -> Bool {
+  // It's of valid inputs, and all that it lists is true of the parser.
+  identical(report.inputs, inputs)
+    and are_valid(inputs, parse)
+    and report.pair_slack == options.pair_slack
+    and report.input_slacks.is_empty()
+    and has_true_singles(report, parse)
+    and has_true_pairs(report, options, parse)
+    // Nothing is left out unless the caller asked for a sample.
+    and (options.mistakes_per_kind is not none
+      or covers(report, inputs.size, tokens_to_insert(inputs, insertions)))
+    and (options.pairs_per_input is not none or covers_pairs(report, inputs.size, options.pair_gap))
+}
+
+// What `check` claims of its result. Each of the baseline's mistakes and pairs is there once, and
+// its new outcome is the parser's.
+pub spec fn is_true_check<Token: Owned + Copy + Equal, E>(
+  result: Check<Token>,
+  baseline: Report<Token>,
+  parse: fn([Token]) -> Parse fails E,
+) -> Bool {
+  are_valid(baseline.inputs, parse)
+    and mirrors(result, baseline)
+    and has_true_recoveries(result.mistakes, baseline.inputs, parse)
+    and has_true_outcomes(result.pairs, baseline, parse)
+}
+
+pub spec fn are_valid<Token: Owned, E>(
+  inputs: [List<Token>],
+  parse: fn([Token]) -> Parse fails E,
+) -> Bool {
+  every tokens in inputs { is_valid(tokens, parse) }
+}
 
 // Whether the parser has no complaint about these tokens, and gives no position outside them.
 pub spec fn is_valid<Token: Owned, E>(
@@ -241,7 +282,7 @@ pub spec fn always_answers<Token: Owned, E>(parse: fn([Token]) -> Parse fails E)
 
 // Whether a check has each of the baseline's mistakes and pairs in turn, with what the baseline
 // says of it, and nothing else.
-pub spec fn mirrors<Token: Owned + Equal>(result: Check<Token>, baseline: Report<Token>) -> Bool {
+spec fn mirrors<Token: Owned + Equal>(result: Check<Token>, baseline: Report<Token>) -> Bool {
   identical(result.inputs, baseline.inputs)
     and result.mistakes.size == baseline.trials.size + baseline.accepted.size
     and result.pairs.size == baseline.pairs.size + baseline.accepted_pairs.size

@@ -1,6 +1,7 @@
 // Runs the caller's parser on one of the inputs, and refuses answers that can't be graded.
 import ./mistakes { Mistake, apply_all }
 import ./parses { Diagnostic, Node, Parse, Stray, first_stray, is_inside }
+import ./rules { are_valid, is_subject }
 
 pub type Problem<Token: Owned> = invalid_input(InvalidInput) | bad_position(BadPosition<Token>)
 
@@ -71,6 +72,30 @@ pub fn subject_of<Token: Owned + Copy, E>(
   }
 
   Subject { input, tokens, nodes: parsed.nodes }
+}
+
+// Every input is checked first, so that a bad one is reported before the long work begins.
+pub fn subjects_of<Token: Owned + Copy, E>(
+  inputs: [List<Token>],
+  parse: fn([Token]) -> Parse fails E,
+) -> List<Subject<Token>> fails E | Problem<Token> {
+  claim if succeeds {
+    result.size == inputs.size
+      and (every at, each in result { each.input == at and is_subject(each, inputs, parse) })
+      and are_valid(inputs, parse)
+  }
+
+  claim if are_valid(inputs, parse) { succeeds }
+
+  var checked = List<Subject<Token>>()
+  for input, tokens in inputs {
+    invariant checked.size == input
+    invariant every at, each in checked { each.input == at and is_subject(each, inputs, parse) }
+
+    checked.push(subject_of(input, tokens, parse))
+  }
+
+  checked
 }
 
 // Parses the input with these mistakes in it, which are in order of position and don't overlap.
