@@ -2,7 +2,7 @@
 import unicode { Align, format_table, is_default_ignorable, is_printable }
 import ./judging { Hidden }
 import ./mistakes { Mistake }
-import ./ranking { Standing, Summary, token_involved }
+import ./ranking { Summary, token_involved }
 import ./reports { Report }
 import ./scoring { perfect_score }
 

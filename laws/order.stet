@@ -1,14 +1,14 @@
-// The order of a parser's diagnostics decides nothing. This file is only here to prove that.
-import ./judging { Half, Hidden, PairOutcome, PlantedPair, judge }
-import ./mistakes { Mistake, Site, apply_all, site_of }
-import ./parses { Diagnostic, Node, Parse }
-import ./recovery { Options, check, grade }
-import ./reports { Pair }
-import ./rules { is_half, leads_to, pair_leads_to }
-import ./scoring { Recovery, is_nearest, measure }
-import ./verdict_rules { counts_for_first, counts_for_second, due_to_first, due_to_second }
-import ./verdict_rules { is_complaint, is_repeat, is_right_verdict, mapped_back, repeats_at }
-import ./verdict_rules { second_start_in_broken }
+// The order of a parser's diagnostics decides nothing.
+import ../judging { Half, Hidden, PairOutcome, PlantedPair, judge }
+import ../mistakes { Mistake, Site, apply_all, site_of }
+import ../parses { Diagnostic, Node, Parse }
+import ../recovery { Options, check, grade }
+import ../reports { Pair }
+import ../rules { is_half, leads_to, pair_leads_to }
+import ../scoring { Recovery, is_nearest, measure }
+import ../verdict_rules { counts_for_first, counts_for_second, due_to_first, due_to_second }
+import ../verdict_rules { is_complaint, is_repeat, is_right_verdict, mapped_back, repeats_at }
+import ../verdict_rules { second_start_in_broken }
 
 // A parser that only lists its diagnostics in another order is the same in everything.
 pub proof fn order_changes_no_class(
