@@ -1,11 +1,12 @@
 // Lays a check out for a person to read.
 import unicode { format_table }
 import ./checks { Check, CheckedMistake, Evidence, Scores }
-import ./classing { Class, has_lost_its_tree }
+import ./classing { Class }
 import ./judging { PairOutcome }
 import ./mistakes { Kind }
 import ./printing { excerpt, left_out, listing, located, visible }
 import ./scoring { Recovery, perfect_score }
+import ./shares { has_lost_its_tree }
 
 pub fn check_text<Token: Owned + Copy + Shown>(check: Check<Token>, examples: Size) -> Text {
   sections: List<Text> = [

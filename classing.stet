@@ -1,6 +1,7 @@
 // Classes the change in how a mistake or a pair is handled, between two versions of a parser.
 import ./judging { Hidden, PairOutcome }
 import ./scoring { Recovery }
+import ./shares { share_gain }
 
 // Only a pair can be unpaired.
 pub table Class  | passes: Bool | words: Str {
@@ -59,27 +60,6 @@ table class_of(fell: Bool, rose: Bool) -> Class {
   false | true  => :better
   true  | false => :worse
   true  | true  => :mixed
-}
-
-// Returns 1 if the share of nodes kept rose, and -1 if it fell. The shares are cross-multiplied,
-// since one node in a long input is less than a score can show.
-fn share_gain(before: Recovery, after: Recovery) -> Int {
-  if has_lost_its_tree(before, after) { return -1 }
-
-  (kept_before, all_before) = exact_share(before)
-  (kept_after, all_after) = exact_share(after)
-  Int((kept_after * all_before - kept_before * all_after).sign())
-}
-
-// Whether a mistake had nodes at stake, and has none now.
-pub fn has_lost_its_tree(before: Recovery, after: Recovery) -> Bool {
-  before.nodes_at_stake() > 0 and after.nodes_at_stake() == 0
-}
-
-// The share of nodes kept, as a fraction. It's whole if none is at stake.
-fn exact_share(recovery: Recovery) -> (i128, i128) {
-  at_stake = recovery.nodes_at_stake()
-  if at_stake == 0 { (1, 1) } else { (recovery.kept_nodes, at_stake) }
 }
 
 // Whether either mistake is hidden now, and wasn't before.

@@ -2,6 +2,7 @@
 import ./mistakes { Kind, Mistake }
 import ./reports { Trial }
 import ./scoring { Score, perfect_score }
+import ./shares { mean_share }
 
 pub data Summary {
   trials: Size,
@@ -37,18 +38,6 @@ pub fn summarize<Token: Owned>(trials: [Trial<Token>]) -> Summary {
     mean_false_errors: ratio(trials.sum(trial => Int(trial.recovery.false_errors)), trials.size),
     survival: mean_share(trials),
   }
-}
-
-fn mean_share<Token: Owned>(trials: [Trial<Token>]) -> F64? {
-  var total = 0.0, counted = 0
-  for trial in trials {
-    at_stake = trial.recovery.nodes_at_stake()
-    if at_stake == 0 { continue }
-    total += ratio(trial.recovery.kept_nodes, at_stake)
-    counted += 1
-  }
-
-  if counted == 0 { none } else { total / F64(counted) }
 }
 
 fn ratio(part: Int, whole: Int) -> F64 { F64(part) / F64(whole) }

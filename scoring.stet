@@ -1,6 +1,7 @@
 // Measures how a parser recovered from one mistake.
 import ./mistakes { Site }
 import ./parses { Diagnostic, Node, Parse }
+import ./shares { rounded_share }
 
 pub const perfect_score = 1000
 
@@ -21,15 +22,10 @@ internal fn Recovery.nodes_at_stake(self) -> Int { @kept_nodes + @lost_nodes }
 pub fn Recovery.score(self) -> Score {
   claim (result == perfect_score) == (@distance == 0 and @false_errors == 0 and @lost_nodes == 0)
 
-  (fewer_is_better(@distance) + fewer_is_better(@false_errors) + share(@kept_nodes, @lost_nodes))
-    / 3
+  (fewer_is_better(@distance) + fewer_is_better(@false_errors) + rounded_share(self)) / 3
 }
 
 internal fn fewer_is_better(count: Size) -> Score { perfect_score / (1 + count) }
-
-internal fn share(kept: Size, lost: Size) -> Score {
-  if lost == 0 { perfect_score } else { Int(i128(kept) * perfect_score / (kept + lost)) }
-}
 
 // Compares the parse of a broken input with the original's nodes. Returns none if the parser
 // accepted the input.

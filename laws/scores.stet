@@ -1,6 +1,7 @@
 // A better recovery never scores lower.
 import ../classing { mistake_class }
-import ../scoring { Recovery, fewer_is_better, share }
+import ../scoring { Recovery, fewer_is_better }
+import ../shares { rounded_share }
 
 // Of two recoveries with the same nodes at stake, one that's no worse in any way scores no lower.
 pub proof fn better_never_scores_lower(better: Recovery, worse: Recovery) {
@@ -12,7 +13,7 @@ pub proof fn better_never_scores_lower(better: Recovery, worse: Recovery) {
 
   prove fewer_is_better(better.distance) >= fewer_is_better(worse.distance)
   prove fewer_is_better(better.false_errors) >= fewer_is_better(worse.false_errors)
-  prove share(better.kept_nodes, better.lost_nodes) >= share(worse.kept_nodes, worse.lost_nodes)
+  prove rounded_share(better) >= rounded_share(worse)
 }
 
 // A mistake that passes a check never scores lower than it did, even if its tree has changed.
@@ -21,8 +22,7 @@ pub proof fn passing_never_scores_lower(before: Recovery, after: Recovery) {
 
   claim after.score() >= before.score()
 
-  prove share(after.kept_nodes, after.lost_nodes)
-      >= share(before.kept_nodes, before.lost_nodes) by {
+  prove rounded_share(after) >= rounded_share(before) by {
     if before.lost_nodes > 0 and after.lost_nodes > 0 {
       rounding_keeps_order(
         before.kept_nodes * 1000,
