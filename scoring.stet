@@ -55,7 +55,8 @@ pub fn measure(original: [Node], site: Site, take broken: Parse) -> Recovery? {
       }
   }
 
-  complaint = try nearest_complaint(broken.diagnostics, site)
+  nearest = try nearest_diagnostic(broken.diagnostics, site)
+  complaint = Diagnostic { ..nearest, at: site.original_position(nearest.at) }
   false_errors = broken.diagnostics.size - 1
   at_stake = original.count(node => not site.overlaps(node.start, node.end))
   lost = lost_nodes(original, site, take broken.nodes).size
@@ -68,10 +69,10 @@ pub fn measure(original: [Node], site: Site, take broken: Parse) -> Recovery? {
   }
 }
 
-// Of two that are equally near, this takes the earlier in the input.
-fn nearest_complaint(diagnostics: [Diagnostic], site: Site) -> Diagnostic? {
-  nearest = try diagnostics.min_by(each => (distance_of(each, site), each.at))
-  Diagnostic { ..nearest, at: site.original_position(nearest.at) }
+// Of two that are equally near, this takes the earlier in the input. It keeps its position in the
+// broken input.
+fn nearest_diagnostic(diagnostics: [Diagnostic], site: Site) -> read Diagnostic? {
+  diagnostics.min_by(each => (distance_of(each, site), each.at))
 }
 
 // The complaint and every other diagnostic at the same token, at their position in the original.
@@ -81,7 +82,7 @@ pub fn complaints_among(diagnostics: [Diagnostic], site: Site) -> List<Diagnosti
     .filter(each => is_nearest(each, diagnostics, site))
     .map(each => { Diagnostic { ..each, at: site.original_position(each.at) } })
 
-  nearest = diagnostics.min_by(each => (distance_of(each, site), each.at)) else return []
+  nearest = nearest_diagnostic(diagnostics, site) else return []
   diagnostics
     .filter(each => each.at == nearest.at)
     .map(each => { Diagnostic { ..each, at: site.original_position(each.at) } })
