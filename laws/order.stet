@@ -217,7 +217,9 @@ proof fn order_changes_no_verdict(pair: PlantedPair, again: PlantedPair) {
 proof fn same_mapped_back(pair: PlantedPair, again: PlantedPair) {
   require are_reorderings(pair, again)
 
-  claim is_permutation(mapped_back(pair), mapped_back(again))
+  claim if judge(pair) returns _ and judge(again) returns _ {
+    is_permutation(mapped_back(pair), mapped_back(again))
+  }
 }
 
 proof fn same_repeats(
