@@ -1,7 +1,7 @@
 import recovery { Check, CheckedMistake, CheckedPair, Diagnostic, Mistake, Node, Pair, PairOutcome }
 import recovery { Parse, Recovery, check, grade }
-import ./entries { checked }
-import ./toys { inputs, skipping }
+import ./entries { checked, skipping }
+import ./toys { inputs }
 
 test "a failed check shows what failed it, with the parser's words and what it lost" {
   expect checked(:stop, against: :skip).to_text(examples: 1) == """

@@ -1,6 +1,6 @@
 import recovery { BadPosition, Check, CheckedMistake, Class, Diagnostic, InvalidInput, Mistake }
 import recovery { Kind, Node, Options, Parse, Scores, check, grade, join, read_baseline }
-import ./entries { Version, checked, entries, parse, saved }
+import ./entries { Version, checked, dropping, entries, parse, saved }
 
 fn tally(classes: [Class]) -> Text {
   Class.all
@@ -144,19 +144,9 @@ test "a check gives the parser just what grading gave it, even if that was a sam
   expect given == graded
 }
 
-// Leaves out its first few nodes whenever it complains.
-fn forgetful(tokens: [Text], count: Size) -> Parse {
-  var output = parse(tokens, :skip)
-  if not output.diagnostics.is_empty() {
-    output.nodes.remove_range(0, min(count, output.nodes.size))
-  }
-
-  output
-}
-
 test "one more lost node in 3,000 is worse, though no score shows it" {
-  report = grade([entries(3000)], Options { mistakes_per_kind: 20 }, tokens => forgetful(tokens, 1))
-  result = check(read_baseline<Text>(report.to_baseline()), tokens => forgetful(tokens, 2))
+  report = grade([entries(3000)], Options { mistakes_per_kind: 20 }, tokens => dropping(tokens, 1))
+  result = check(read_baseline<Text>(report.to_baseline()), tokens => dropping(tokens, 2))
   deletions = result.mistakes.filter(each => each.mistake is :delete(at) and at >= 4)
   expect not result.passed() and deletions.size == 20
   expect deletions.all(each => each.class() == :worse and scores_of(each).0 == scores_of(each).1)

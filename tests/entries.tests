@@ -29,11 +29,7 @@ pub fn parse(tokens: [Text], version: Version) -> Parse {
       output.nodes.truncate(3)
       output
     }
-    :drop => {
-      var output = read_entries(tokens, :skip)
-      if not (output.diagnostics.is_empty() or output.nodes.is_empty()) { output.nodes.remove(0) }
-      output
-    }
+    :drop => dropping(tokens, 1)
     :flood | :pile | :numbered => {
       var output = read_entries(tokens, :stop)
       first = output.diagnostics.pop() else return output
@@ -47,6 +43,16 @@ pub fn parse(tokens: [Text], version: Version) -> Parse {
       output
     }
   }
+}
+
+// Skips, and leaves out its first few nodes whenever it complains.
+pub fn dropping(tokens: [Text], count: Size) -> Parse {
+  var output = read_entries(tokens, :skip)
+  if not output.diagnostics.is_empty() {
+    output.nodes.remove_range(0, min(count, output.nodes.size))
+  }
+
+  output
 }
 
 fn read_entries(tokens: [Text], version: Version) -> Parse {
@@ -81,4 +87,18 @@ pub fn saved(version: Version) -> Text {
 
 pub fn checked(version: Version, against: Version) -> Check<Text> {
   check(read_baseline<Text>(saved(against)), tokens => parse(tokens, version))
+}
+
+// For tests that write their inputs as characters, in which "ab" is an entry.
+pub const long_input = "abababababababababab"
+
+pub fn skipping(characters: [Char]) -> Parse { parse(spelled_out(characters), :skip) }
+pub fn stopping(characters: [Char]) -> Parse { parse(spelled_out(characters), :stop) }
+
+fn spelled_out(characters: [Char]) -> List<Text> {
+  characters.map(character => match character {
+    'a' => Text("key")
+    'b' => Text(";")
+    else => "{character}"
+  })
 }

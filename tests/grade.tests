@@ -1,6 +1,7 @@
 import recovery { Accepted, BadPosition, Diagnostic, InvalidInput, Mistake, Node, Options, Parse }
 import recovery { Recovery, Report, grade }
-import ./toys { brackets, inputs, quitting, skipping }
+import ./entries { skipping, stopping }
+import ./toys { brackets, inputs }
 
 fn recovery_from(report: Report<Char>, mistake: Mistake<Char>) -> Recovery? {
   report.trials.first_where(trial => trial.mistake == mistake)?.recovery
@@ -8,7 +9,7 @@ fn recovery_from(report: Report<Char>, mistake: Mistake<Char>) -> Recovery? {
 
 test "a parser that carries on keeps more structure than one that stops" {
   expected = Recovery {
-    complaint: Diagnostic { at: 3, message: "expected ab" },
+    complaint: Diagnostic { at: 3, message: "expected an entry" },
     distance: 0,
     false_errors: 0,
     kept_nodes: 2,
@@ -16,7 +17,7 @@ test "a parser that carries on keeps more structure than one that stops" {
   }
 
   expect recovery_from(grade(inputs(["ababab"]), skipping), :delete(2)) == expected
-  expect recovery_from(grade(inputs(["ababab"]), quitting), :delete(2))
+  expect recovery_from(grade(inputs(["ababab"]), stopping), :delete(2))
     == Recovery { ..expected, kept_nodes: 1, lost_nodes: 1 }
 }
 
@@ -60,9 +61,13 @@ test "there may be no inputs, or an empty one" {
 }
 
 test "an input that the parser complains about is refused" {
-  problem = InvalidInput { input: 1, diagnostic: Diagnostic { at: 2, message: "expected ab" } }
+  problem = InvalidInput {
+    input: 1,
+    diagnostic: Diagnostic { at: 2, message: "expected an entry" },
+  }
+
   expect grade(inputs(["ab", "abb"]), skipping) fails :invalid_input(problem)
-  expect "{problem}" == "input 1 isn't valid: the parser says \"expected ab\" at token 2"
+  expect "{problem}" == "input 1 isn't valid: the parser says \"expected an entry\" at token 2"
 }
 
 test "a position outside the broken input is refused, with the mistake that led to it" {

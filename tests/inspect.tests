@@ -1,21 +1,22 @@
 import recovery { Node, grade, inspect }
-import ./toys { inputs, quitting }
+import ./entries { stopping }
+import ./toys { inputs }
 
 test "an inspection names the lost nodes, by their places in the original" {
-  found = inspect("ababab".char_list(), :delete(2), quitting)
-  expect found.lost == [Node { label: "ab", start: 4, end: 6 }]
-  expect found.parsed == quitting("abbab".char_list())
+  found = inspect("ababab".char_list(), :delete(2), stopping)
+  expect found.lost == [Node { label: "entry", start: 4, end: 6 }]
+  expect found.parsed == stopping("abbab".char_list())
 }
 
 test "an inspection agrees with the report" {
-  report = grade(inputs(["ababab"]), quitting)
+  report = grade(inputs(["ababab"]), stopping)
   for trial in report.trials {
-    found = inspect(report.inputs[0], trial.mistake, quitting)
+    found = inspect(report.inputs[0], trial.mistake, stopping)
     expect found.recovery == trial.recovery and found.lost.size == trial.recovery.lost_nodes
   }
 
   for accepted in report.accepted {
-    found = inspect(report.inputs[0], accepted.mistake, quitting)
+    found = inspect(report.inputs[0], accepted.mistake, stopping)
     expect found.recovery is none and found.lost.is_empty()
   }
 }

@@ -1,8 +1,7 @@
 // What each of grade's options does, and what happens when it's left out.
 import recovery { Diagnostic, Hidden, Mistake, Options, Parse, Report, check, grade }
-import ./toys { inputs, quitting, skipping }
-
-const long_input = "abababababababababab"
+import ./entries { long_input, skipping, stopping }
+import ./toys { inputs }
 
 // The single mistakes that were planted in one input.
 fn planted(report: Report<Char>, input: Size) -> List<Mistake<Char>> {
@@ -70,9 +69,9 @@ test "equal inputs get different samples" {
 
 test "the options for pairs don't change which mistakes are sampled, or their scores" {
   twins = inputs([long_input, long_input])
-  alone = grade(twins, Options { mistakes_per_kind: 3, pairs_per_input: 0 }, quitting)
+  alone = grade(twins, Options { mistakes_per_kind: 3, pairs_per_input: 0 }, stopping)
   options = Options { mistakes_per_kind: 3, pairs_per_input: 4, pair_gap: each(1, 8) }
-  report = grade(twins, options, quitting)
+  report = grade(twins, options, stopping)
   expect report.pairs.size == 8
   expect report.trials == alone.trials and report.accepted == alone.accepted
   expect report.ranking() == alone.ranking() and report.summary() == alone.summary()

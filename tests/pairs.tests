@@ -1,11 +1,9 @@
 import recovery { Diagnostic, Hidden, Mistake, Options, Pair, Parse, grade }
-import ./entries { Version, checked, entries, parse }
-import ./toys { brackets, inputs, quitting, skipping, unclosed }
-
-const long_input = "abababababababababab"
+import ./entries { Version, checked, entries, long_input, parse, skipping, stopping }
+import ./toys { brackets, inputs, unclosed }
 
 test "a parser that stops hides every second mistake, and one that carries on hides none" {
-  stopped = grade(inputs([long_input]), quitting).pairs
+  stopped = grade(inputs([long_input]), stopping).pairs
   expect stopped.size == 500 and stopped.all(trial => trial.hidden == :second)
 
   carried_on = grade(inputs([long_input]), skipping).pairs
@@ -39,7 +37,7 @@ test "two mistakes that cancel out are listed separately, and aren't called hidd
 
 // Stops at its first complaint, and then says so at the end of the input.
 fn signing_off(tokens: [Char]) -> Parse {
-  var output = quitting(tokens)
+  var output = stopping(tokens)
   if not output.diagnostics.is_empty() {
     output.diagnostics.push(Diagnostic { at: tokens.size, message: "gave up" })
   }

@@ -1,7 +1,8 @@
 // A bad answer is refused wherever it turns up, and the problem says where that was.
 import recovery { BadPosition, Diagnostic, InvalidInput, Mistake, Node, Options, Parse, Problem }
 import recovery { Stray, grade, inspect }
-import ./toys { inputs, skipping }
+import ./entries { skipping }
+import ./toys { inputs }
 
 // Answers as `skipping` does, but adds the stray part if it's given just this text.
 fn straying(tokens: [Char], text: Str, stray: Stray) -> Parse {
@@ -57,7 +58,7 @@ test "a bad node in a later valid input is refused under that input's number" {
 
 test "every input is checked before any mistake is planted" {
   stray = Stray.diagnostic(Diagnostic { at: -1 })
-  diagnostic = Diagnostic { at: 2, message: "expected ab" }
+  diagnostic = Diagnostic { at: 2, message: "expected an entry" }
   expect grade(
     inputs(["ab", "abbb", "a"]),
     tokens => straying(tokens, "b", stray),
@@ -65,7 +66,7 @@ test "every input is checked before any mistake is planted" {
 }
 
 test "an inspection refuses what a grading does" {
-  diagnostic = Diagnostic { at: 0, message: "expected ab" }
+  diagnostic = Diagnostic { at: 0, message: "expected an entry" }
   expect inspect("bab".char_list(), :delete(0), skipping) fails :invalid_input(InvalidInput {
     input: 0,
     diagnostic,

@@ -1,9 +1,10 @@
 import recovery { Accepted, Diagnostic, Options, Parse, Report, grade }
 import unicode
-import ./toys { inputs, quitting }
+import ./entries { stopping }
+import ./toys { inputs }
 
 test "a report has its ranking, its worst cases, its pairs and its accepted edits" {
-  text = grade(inputs(["abab"]), Options { pair_gap: 3 }, ['x'], quitting).to_text(examples: 1)
+  text = grade(inputs(["abab"]), Options { pair_gap: 3 }, ['x'], stopping).to_text(examples: 1)
   expect text == """
     Scores out of 1000, worst first
     kind      score  trials  perfect  distance  false errors  nodes kept

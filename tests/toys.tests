@@ -1,30 +1,7 @@
 // Tiny parsers whose answers are easy to work out by hand. Each character is a token.
-import recovery { Diagnostic, Node, Parse }
+import recovery { Diagnostic, Parse }
 
 pub fn inputs(texts: [Str]) -> List<List<Char>> { texts.map(text => text.char_list()) }
-
-// Reads any number of "ab", and skips each other token with a complaint.
-pub fn skipping(tokens: [Char]) -> Parse {
-  var parse = Parse {}, at = 0
-  while at < tokens.size {
-    if tokens[at] == 'a' and tokens.get(at + 1) == 'b' {
-      parse.nodes.push(Node { label: "ab", start: at, end: at + 2 })
-      at += 2
-    } else {
-      parse.diagnostics.push(Diagnostic { at, message: "expected ab" })
-      at += 1
-    }
-  }
-
-  parse
-}
-
-// Reads the same language, but stops at its first complaint.
-pub fn quitting(tokens: [Char]) -> Parse {
-  parse = skipping(tokens)
-  first = parse.diagnostics.first() else return parse
-  Parse { diagnostics: [first], nodes: parse.nodes.filter(node => node.end <= first.at) }
-}
 
 // Only matches brackets, and complains at the end of the input of each one that's left open.
 pub fn unclosed(tokens: [Char]) -> Parse {
