@@ -1,32 +1,21 @@
-import ./parses { Diagnostic }
 import ./reports { Accepted, Report }
 import ./scoring { Recovery }
+import ./tests/helpers { recovery_of }
 
-fn trial(
-  mistake: Mistake<Char>,
-  distance: Size,
-  false_errors: Size,
-  kept_nodes: Size,
-  lost_nodes: Size,
-) -> Trial<Char> {
-  complaint = Diagnostic { at: 0 }
-  Trial {
-    input: 0,
-    mistake,
-    recovery: Recovery { complaint, distance, false_errors, kept_nodes, lost_nodes },
-  }
+fn trial(mistake: Mistake<Char>, recovery: Recovery) -> Trial<Char> {
+  Trial { input: 0, mistake, recovery }
 }
 
 fn sample() -> Report<Char> {
   Report {
     inputs: ["aba".char_list()],
     trials: [
-      trial(:delete(0), 0, 0, 4, 0),       // 1000
-      trial(:delete(1), 1, 3, 3, 1),       // 500
-      trial(:delete(2), 0, 0, 0, 2),       // 666
-      trial(:insert(0, 'x'), 0, 0, 0, 0),  // 1000
-      trial(:truncate(0), 0, 0, 0, 0),     // 1000
-      trial(:truncate(2), 9, 9, 0, 1),     // 66
+      trial(:delete(0), recovery_of(0, 0, 4, 0)),       // 1000
+      trial(:delete(1), recovery_of(1, 3, 3, 1)),       // 500
+      trial(:delete(2), recovery_of(0, 0, 0, 2)),       // 666
+      trial(:insert(0, 'x'), recovery_of(0, 0, 0, 0)),  // 1000
+      trial(:truncate(0), recovery_of(0, 0, 0, 0)),     // 1000
+      trial(:truncate(2), recovery_of(9, 9, 0, 1)),     // 66
     ],
     accepted: [Accepted { input: 0, mistake: :swap(0) }],
   }
@@ -71,12 +60,15 @@ test "the overall summary covers every trial, and there's none without trials" {
 test "a swap is filed under its first token, in its own input" {
   report = Report {
     inputs: ["ab".char_list(), "cde".char_list()],
-    trials: [trial(:swap(0), 0, 0, 0, 0), Trial { ..trial(:swap(1), 0, 0, 0, 0), input: 1 }],
+    trials: [
+      trial(:swap(0), recovery_of(0, 0, 0, 0)),
+      Trial { ..trial(:swap(1), recovery_of(0, 0, 0, 0)), input: 1 },
+    ],
   }
 
   expect report.ranking_by_token().map(standing => standing.token) == ['a', 'd']
 }
 
 test "a trial that scores 999 isn't perfect" {
-  expect summarize([trial(:delete(0), 0, 0, 1_000_000, 1)]).perfect == 0
+  expect summarize([trial(:delete(0), recovery_of(0, 0, 1_000_000, 1))]).perfect == 0
 }

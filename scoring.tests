@@ -1,4 +1,5 @@
 import ./mistakes { Mistake, site_of }
+import ./tests/helpers { recovery_of }
 
 fn site(mistake: Mistake<Char>) -> Site { site_of(mistake, 9) }
 fn node(label: Str, start: Int, end: Int) -> Node { Node { label, start, end } }
@@ -65,17 +66,7 @@ test "one node can't stand for two equal ones" {
   expect lost_nodes(twins, site(:delete(5)), twins) == []
 }
 
-fn score(distance: Size, false_errors: Size, kept_nodes: Size, lost_nodes: Size) -> Score {
-  Recovery {
-    complaint: Diagnostic { at: 0 },
-    distance,
-    false_errors,
-    kept_nodes,
-    lost_nodes,
-  }.score()
-}
-
-expect score(0, 0, 0, 0) == 1000
-expect score(0, 0, 0, 5) == 666
-expect score(1, 3, 3, 1) == 500
-expect score(0, 0, 1_000_000, 1) == 999
+expect recovery_of(0, 0, 0, 0).score() == 1000
+expect recovery_of(0, 0, 0, 5).score() == 666
+expect recovery_of(1, 3, 3, 1).score() == 500
+expect recovery_of(0, 0, 1_000_000, 1).score() == 999

@@ -1,17 +1,12 @@
 import json { Json }
-import recovery { Accepted, BadBaseline, Diagnostic, Mistake, Options, Pair, PairTrial, Parse }
+import recovery { Accepted, Diagnostic, Mistake, Options, Pair, PairTrial, Parse }
 import recovery { Recovery, Report, Trial, grade, read_baseline }
+import ./helpers { recovery_of }
 
 // A report that has a line of every sort, and a mistake of every kind.
 fn sample() -> Report<Text> {
-  recovery = Recovery {
-    complaint: Diagnostic { at: 2, message: "expected \"b\"\n" },
-    distance: 1,
-    false_errors: 12,
-    kept_nodes: 3,
-    lost_nodes: 4,
-  }
-
+  complaint = Diagnostic { at: 2, message: "expected \"b\"\n" }
+  recovery = Recovery { ..recovery_of(1, 12, 3, 4), complaint }
   Report {
     inputs: [[], ["a", "\n", "", "é"]],
     trials: [

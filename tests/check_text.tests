@@ -1,6 +1,7 @@
-import recovery { Check, CheckedMistake, CheckedPair, Diagnostic, Mistake, Node, Pair, PairOutcome }
-import recovery { Parse, Recovery, check, grade }
+import recovery { Check, CheckedMistake, CheckedPair, Diagnostic, Node, Pair, PairOutcome }
+import recovery { Parse, check, grade }
 import ./entries { checked, skipping }
+import ./helpers { recovery_of }
 import ./toys { inputs }
 
 test "a failed check shows what failed it, with the parser's words and what it lost" {
@@ -111,14 +112,7 @@ fn pair(input: Size, at: Size, before: PairOutcome, after: PairOutcome) -> Check
 
 // This has the other lists. No two inputs share a token, which shows if a row uses the wrong one.
 fn sample() -> Check<Char> {
-  some_recovery = Recovery {
-    complaint: Diagnostic { at: 0 },
-    distance: 0,
-    false_errors: 0,
-    kept_nodes: 0,
-    lost_nodes: 0,
-  }
-
+  some_recovery = recovery_of(0, 0, 0, 0)
   Check {
     inputs: inputs(["abcdefgh", "STUVWXYZ"]),
     mistakes: [

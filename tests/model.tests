@@ -5,6 +5,7 @@ import random
 import recovery { Accepted, Diagnostic, Hidden, Mistake, Node, Options, Pair, PairTrial, Parse }
 import recovery { Check, CheckedMistake, Class, Kind, PairOutcome, Recovery, Report, Scores }
 import recovery { Trial, check, grade, join, read_baseline }
+import ./helpers { Little }
 
 type Letter is Json = a | b | c
 type Word = List<Letter> where it.size <= 7
@@ -270,8 +271,6 @@ test "single mistakes are graded as the model grades them" (one: Word, other: Wo
   report = grade(inputs, options, Letter.all, each => erratic_parse(each, inputs, seed))
   expect report.trials == trials and report.accepted == accepted
 }
-
-type Little = Size where it <= 2
 
 test "pairs are judged as the model judges them" (
   one: Word,

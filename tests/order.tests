@@ -1,6 +1,7 @@
 // The order of a parser's diagnostics, and the wording of their messages, decide nothing.
 import random
 import recovery { Check, Diagnostic, Node, Options, Parse, check, grade }
+import ./helpers { Little }
 
 // Reads the demo's grammar, and carries on as if whatever is missing were there.
 type Assume { tokens: [Text], at: Int = 0, output: Parse = Parse {} }
@@ -86,7 +87,6 @@ test "a parser passes against the report of its reversed self, and the other way
   expect same_counts(check(baseline, tokens => assume(tokens, is_reversed))) == counts
 }
 
-type Little = Size where it <= 2
 type Digits = List<Little> where it.size <= 6
 
 // Makes up diagnostics from the tokens alone, at so few places that many share one. `order` only

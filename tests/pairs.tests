@@ -1,5 +1,6 @@
 import recovery { Diagnostic, Hidden, Mistake, Options, Pair, Parse, grade }
 import ./entries { Version, checked, entries, long_input, parse, skipping, stopping }
+import ./helpers { Little }
 import ./toys { brackets, inputs, unclosed }
 
 test "a parser that stops hides every second mistake, and one that carries on hides none" {
@@ -115,7 +116,6 @@ test "a parser that reports each of two unmatched brackets sees both" {
   expect report.pairs.first_where(trial => trial.pair == pair)?.hidden == :neither
 }
 
-type Little = Size where it <= 2
 type Digits = List<Little> where it.size <= 9
 
 // How a parser goes on once it has lost its way.

@@ -1,8 +1,7 @@
 // Compares rankings with a slow model, on made-up trials with few enough values that many tie.
-import recovery { Diagnostic, Kind, Mistake, Recovery, Report, Standing, Summary, Trial }
+import recovery { Kind, Mistake, Report, Standing, Summary, Trial }
+import ./helpers { Little, recovery_of }
 import ./toys { inputs }
-
-type Little = Size where it <= 2
 
 data Draft {
   input: Little,
@@ -27,14 +26,7 @@ fn trial_of(draft: Draft) -> Trial<Char> {
     :truncate => :truncate(draft.at)
   }
 
-  recovery = Recovery {
-    complaint: Diagnostic { at: draft.at },
-    distance: draft.distance,
-    false_errors: draft.false_errors,
-    kept_nodes: draft.kept,
-    lost_nodes: draft.lost,
-  }
-
+  recovery = recovery_of(draft.distance, draft.false_errors, draft.kept, draft.lost)
   Trial { input: draft.input, mistake, recovery }
 }
 

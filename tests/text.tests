@@ -1,4 +1,4 @@
-import recovery { Accepted, Diagnostic, Options, Parse, Report, grade }
+import recovery { Accepted, Options, Parse, Report, grade }
 import unicode
 import ./entries { stopping }
 import ./toys { inputs }

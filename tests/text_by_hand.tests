@@ -1,17 +1,10 @@
 // Lays out a report that's written by hand, so that it has a row of every sort. No two inputs share
 // a token, which shows if a row takes its tokens from the wrong one.
-import recovery { Accepted, Diagnostic, Hidden, Mistake, Pair, PairTrial, Recovery, Report, Trial }
+import recovery { Accepted, Hidden, Mistake, Pair, PairTrial, Recovery, Report, Trial }
+import ./helpers { recovery_of }
 import ./toys { inputs }
 
-fn trial(
-  input: Size,
-  mistake: Mistake<Char>,
-  distance: Size,
-  kept: Size,
-  lost: Size,
-) -> Trial<Char> {
-  complaint = Diagnostic { at: 0 }
-  recovery = Recovery { complaint, distance, false_errors: 0, kept_nodes: kept, lost_nodes: lost }
+fn trial(input: Size, mistake: Mistake<Char>, recovery: Recovery) -> Trial<Char> {
   Trial { input, mistake, recovery }
 }
 
@@ -27,11 +20,11 @@ fn sample() -> Report<Char> {
   Report {
     inputs: inputs(["abcdefghijkl", "MNOPQRSTUVWX", "\t\r0123456789"]),
     trials: [
-      trial(0, :delete(1), 0, 2, 0),       // 1000
-      trial(0, :insert(1, '+'), 1, 1, 1),  // 666
-      trial(1, :swap(5), 3, 0, 2),         // 416
-      trial(1, :truncate(6), 1, 0, 0),     // 833
-      trial(2, :insert(2, '+'), 4, 1, 3),  // 483
+      trial(0, :delete(1), recovery_of(0, 0, 2, 0)),       // 1000
+      trial(0, :insert(1, '+'), recovery_of(1, 0, 1, 1)),  // 666
+      trial(1, :swap(5), recovery_of(3, 0, 0, 2)),         // 416
+      trial(1, :truncate(6), recovery_of(1, 0, 0, 0)),     // 833
+      trial(2, :insert(2, '+'), recovery_of(4, 0, 1, 3)),  // 483
     ],
     accepted: [
       Accepted { input: 1, mistake: :delete(6) },
