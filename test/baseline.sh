@@ -3,9 +3,7 @@
 # a check, and then changes the parser and fails one. It does the same with 100,000 tokens.
 # Then it runs the README's join, and checks a parser against a long join that has two slacks.
 set -eu
-package=$PWD
-scratch=$(mktemp -d)
-trap 'rm -rf "$scratch"' EXIT
+. test/new_project.inc
 
 # Prints the README's nth block of code in a language.
 block() {
@@ -26,11 +24,7 @@ exits_with() {
 
 printed() { grep -q -e "$1" printed || { cat printed; echo "expected a line with $1"; exit 1; }; }
 
-stet new "$scratch/app" tool empty
-cd "$scratch/app"
-rm -f src/*.tests
-echo "  may edit parser.baseline" >> package.stet
-stet add "$package" tools/recovery
+new_project "may edit parser.baseline"
 { block stet 2; echo; block stet 1 | sed -n '/^fn parse/,/^}/p'; } > skipping
 sed 's/^      at += 1$/      return output/' skipping > stopping
 

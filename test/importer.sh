@@ -4,13 +4,9 @@
 # then grades a sample of a long input, which has to take just one parse for each thing reported,
 # and one more for each half of a pair that draws false errors alone.
 set -eu
-package=$PWD
-scratch=$(mktemp -d)
-trap 'rm -rf "$scratch"' EXIT
+. test/new_project.inc
 
-stet new "$scratch/app" tool empty
-cd "$scratch/app"
-rm -f src/*.tests
+new_project
 cat > src/main.stet <<'STET'
 import tools/recovery { Diagnostic, Node, Options, Parse, grade }
 
@@ -56,7 +52,6 @@ fn main() {
 }
 STET
 
-stet add "$package" tools/recovery
 stet prove
 stet build
 

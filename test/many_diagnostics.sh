@@ -3,13 +3,9 @@
 # as long as one whose diagnostics are spread out and mostly beyond the slack. These are processor
 # times, which don't count waiting for a core.
 set -eu
-package=$PWD
-scratch=$(mktemp -d)
-trap 'rm -rf "$scratch"' EXIT
+. test/new_project.inc
 
-stet new "$scratch/app" tool empty
-cd "$scratch/app"
-rm -f src/*.tests
+new_project
 cat > src/main.stet <<'STET'
 import tools/recovery { Diagnostic, Node, Options, Parse, check, grade }
 
@@ -85,7 +81,6 @@ fn main() {
 }
 STET
 
-stet add "$package" tools/recovery
 stet build
 
 # Prints how many milliseconds a run takes. It has to plant 500 pairs.
