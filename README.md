@@ -7,13 +7,15 @@ the other, and ranks the kinds of mistake that are handled worst. You can commit
 baseline, and have your build fail when a changed parser does worse.
 
 ## Using it
-Add the package with `stet add DIR tools/recovery`, where DIR is this folder.
+Add the package with `stet add DIR tools/recovery`, where DIR is this folder. Put this parser in
+src/parser.stet.
 
+<!-- example: parser -->
 ```stet
-import tools/recovery { Diagnostic, Node, Parse, grade }
+import tools/recovery { Diagnostic, Node, Parse }
 
 // Reads any number of "key ;", and skips whatever else it meets.
-fn parse(tokens: [Text]) -> Parse {
+pub fn parse(tokens: [Text]) -> Parse {
   var output = Parse {}, at = 0
   while at < tokens.size {
     if tokens[at] == "key" and tokens.get(at + 1) == ";" {
@@ -27,6 +29,14 @@ fn parse(tokens: [Text]) -> Parse {
 
   output
 }
+```
+
+Put this in src/main.stet, and run `stet run src/main.stet`.
+
+<!-- example: grade -->
+```stet
+import tools/recovery { grade }
+import ./parser { parse }
 
 fn main() {
   inputs = ["key ; ".repeat(8).words().map(word => Text(word))]
@@ -37,6 +47,7 @@ fn main() {
 
 The output begins:
 
+<!-- example: report -->
 ```text
 Scores out of 1000, worst first
 kind      score  trials  perfect  distance  false errors  nodes kept
@@ -94,9 +105,11 @@ they are and whatever the slack.
 This program uses the `parse` from above. If your package.stet has `limits` for it, add the line
 `may edit parser.baseline` there.
 
+<!-- example: check -->
 ```stet
 import io
-import tools/recovery { Diagnostic, Node, Parse, check, grade, read_baseline }
+import tools/recovery { check, grade, read_baseline }
+import ./parser { parse }
 
 fn main() -> u8 {
   if Env.args() is [word] and word == "save" {
@@ -119,6 +132,7 @@ fn main() -> u8 {
 
 If you make `parse` return at its first complaint, the build fails, and its output begins:
 
+<!-- example: failure -->
 ```text
 The check failed.
 
@@ -195,8 +209,10 @@ again.
 If your inputs need different options, grade them separately, and `join` the reports. That gives you
 one ranking and one baseline. This also uses the `parse` from above.
 
+<!-- example: join -->
 ```stet
-import tools/recovery { Diagnostic, Node, Options, Parse, grade, join }
+import tools/recovery { Options, grade, join }
+import ./parser { parse }
 
 fn entries(count: Size) -> List<Text> { "key ; ".repeat(count).words().map(word => Text(word)) }
 

@@ -1,16 +1,18 @@
 #!/bin/sh
-# Follows the README's routine in a new project, with the README's own code: saves a baseline, passes
-# a check, and then changes the parser and fails one. It does the same with 100,000 tokens.
-# Then it runs the README's join, and checks a parser against a long join that has two slacks.
+# Runs each of the README's examples in a new project, just as it's shown. That grades a parser,
+# joins two reports, saves a baseline, passes a check, and then fails one with a worse parser. The
+# README's check is also given baselines of 100,000 tokens, one of them a join with two slacks.
 set -eu
 . test/new_project.inc
 
-# Prints the README's nth block of code in a language.
-block() {
-  awk -v fence="\`\`\`$1" -v nth="$2" '
-    /^```$/ { inside = 0 }
+# Prints the README's block of code that follows the line <!-- example: NAME -->.
+example() {
+  awk -v marker="<!-- example: $1 -->" '
+    $0 == marker { found = 1 }
+    found && /^```/ { if (inside) exit; inside = 1; next }
     inside
-    $0 == fence && ++seen == nth { inside = 1 }' "$package/README.md"
+    END { if (!inside) { print "README.md has no " marker > "/dev/stderr"; exit 1 } }
+  ' "$package/README.md"
 }
 
 # Runs a command, which has to exit with this code, and keeps what it prints.
@@ -24,50 +26,74 @@ exits_with() {
 
 printed() { grep -q -e "$1" printed || { cat printed; echo "expected a line with $1"; exit 1; }; }
 
+# The README shows how the output begins.
+printed_as_in() {
+  example "$1" > shown
+  head -n "$(wc -l < shown)" printed | diff shown -
+}
+
 new_project "may edit parser.baseline"
-{ block stet 2; echo; block stet 1 | sed -n '/^fn parse/,/^}/p'; } > skipping
-sed 's/^      at += 1$/      return output/' skipping > stopping
+example parser > src/parser.stet
 
-cp skipping src/main.stet
-exits_with 0 stet run src/main.stet -- save
+example grade > src/main.stet
 exits_with 0 stet run src/main.stet
-printed '^The check passed'
+printed_as_in report
 
-# The long input is sampled, and is saved by the same parser.
-sed -e 's/repeat(8)/repeat(50_000)/' -e 's/grade(inputs,/& recovery.Options { mistakes_per_kind: 25, pairs_per_input: 50 },/' \
-  skipping > src/main.stet
-stet build
-mkdir long
-(cd long && exits_with 0 ../tmp/main save && exits_with 0 ../tmp/main && printed '^same  *100  *50$')
-
-cp stopping src/main.stet
-stet build
-(cd long && exits_with 1 ../tmp/main && printed '^Worse or mixed pairs: 50$')
-
-# The README shows how the text begins.
-exits_with 1 tmp/main
-block text 2 > shown
-head -n "$(wc -l < shown)" printed | diff shown -
-
-sed -i.whole 100d parser.baseline
-exits_with 1 tmp/main
-printed 'part of it was lost or changed'
-
-{ block stet 3; echo; block stet 1 | sed -n '/^fn parse/,/^}/p'; } > src/main.stet
+example join > src/main.stet
 exits_with 0 stet run src/main.stet
 printed '^all  *883  *167 '
 printed '^Distant pairs: 830$'
 
-sed -e 's/repeat(8)/repeat(50_000)/' -e 's/grade(inputs, tokens => parse(tokens))/joined(inputs)/' \
-  skipping > src/main.stet
-cat >> src/main.stet <<'STET'
+# Saves a sample of a long input. Given two slacks, it saves the join of a report with each.
+cat > src/main.stet <<'STET'
+import io
+import tools/recovery { Options, grade, join }
+import ./parser { parse }
 
-fn joined(inputs: [List<Text>]) -> recovery.Report<Text> {
-  recovery.join([Size(0), 5].map(pair_slack => {
-    options = recovery.Options { mistakes_per_kind: 25, pairs_per_input: 50, pair_slack }
+fn main() {
+  inputs = ["key ; ".repeat(50_000).words().map(word => Text(word))]
+  reports = Env.args().map(slack => {
+    pair_slack = slack.to_int() else panic("a slack is a number")
+    options = Options { mistakes_per_kind: 25, pairs_per_input: 50, pair_slack }
     grade(inputs, options, tokens => parse(tokens))
-  }))
+  })
+
+  baseline = if reports is [only] { only } else { join(reports) }
+  io.save("parser.baseline", baseline.to_baseline())
 }
 STET
 stet build
-(cd long && exits_with 0 ../tmp/main save && exits_with 0 ../tmp/main && printed '^same  *200  *100$')
+mkdir long joined
+(cd long && exits_with 0 ../tmp/main 2)
+(cd joined && exits_with 0 ../tmp/main 0 5)
+
+example check > src/main.stet
+exits_with 0 stet run src/main.stet -- save
+exits_with 0 stet run src/main.stet
+printed '^The check passed'
+
+stet build
+(cd long && exits_with 0 ../tmp/main && printed '^same  *100  *50$')
+(cd joined && exits_with 0 ../tmp/main && printed '^same  *200  *100$')
+
+# The parser now stops at its first complaint.
+mv src/parser.stet src/skipping.stet
+cat > src/parser.stet <<'STET'
+import tools/recovery { Parse }
+import ./skipping
+
+pub fn parse(tokens: [Text]) -> Parse {
+  whole = skipping.parse(tokens)
+  first = whole.diagnostics.first() else return whole
+  Parse { diagnostics: [first], nodes: whole.nodes.filter(node => node.end <= first.at) }
+}
+STET
+stet build
+(cd long && exits_with 1 ../tmp/main && printed '^Worse or mixed pairs: 50$')
+exits_with 1 tmp/main
+printed_as_in failure
+
+# The baseline loses a line.
+sed -i.whole 100d parser.baseline
+exits_with 1 tmp/main
+printed 'part of it was lost or changed'
