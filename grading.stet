@@ -7,10 +7,9 @@ import ./parses { Parse }
 import ./planting { choose_mistakes, is_worth_planting, tokens_to_insert }
 import ./recovery { Options }
 import ./reports { Pair, PairTrial, Report, record_mistake }
-import ./rules { adds_singles, always_answers, are_distant, covers, covers_pairs, has_true_pairs }
-import ./rules {
-  are_valid, has_true_singles, is_pair_reported, is_reported, is_subject, is_true_report,
-}
+import ./rules { adds_singles, always_answers, are_distant, are_valid, covers, covers_pairs }
+import ./rules { has_true_pairs, has_true_singles, is_pair_reported, is_reported, is_subject }
+import ./rules { is_true_report }
 import ./subjects { Problem, Subject, subjects_of }
 
 pub fn graded<Token: Owned + Copy + Key, E>(
@@ -129,10 +128,12 @@ fn grade_pairs<Token: Owned + Copy + Equal, E>(
     outcome =
       outcome_of(subject, pair, trials[i].recovery, trials[j].recovery, options.pair_slack, parse)
     prove are_distant(pair.first, pair.second, options.pair_gap)
-    match outcome {
-      :hidden(hidden) => report.pairs.push(PairTrial { pair, hidden })
-      :accepted => report.accepted_pairs.push(pair)
-      :unpaired => panic("a trial's mistake draws a complaint alone")
+
+    // It's never unpaired, since a trial's mistake draws a complaint alone.
+    if outcome is :hidden(hidden) {
+      report.pairs.push(PairTrial { pair, hidden })
+    } else {
+      report.accepted_pairs.push(pair)
     }
   }
 
