@@ -98,7 +98,7 @@ the nodes that it cost, and `mistake.apply(tokens)` gives the broken input.
 - **The distance** is the number of tokens between the edit and the complaint, after mapping that
   back to the original. A complaint at an edited token, or at the one after it, is at 0.
 - **A node is kept** if the broken parse has one with the same label over the same original tokens,
-  and is otherwise **lost**. A node that overlaps the edit is neither. The rest are **at stake**.
+  and is otherwise **lost**. A node that overlaps the edit is neither, and so isn't **at stake**.
 - **The score** runs from 0 to 1000. It's the mean of 1 / (1 + distance), 1 / (1 + false errors) and
   the share of nodes kept, which is whole if none is at stake.
 - **"Nodes kept"** in a report's text is a summary's `survival`. It's the mean of the trials' own

@@ -55,8 +55,10 @@ pub fn choose_pairs(sites: [Site], gap: Gap, limit: Size?, edit rng: Rng) -> Lis
     }
   } by {
     spec number = totals[first] - (sites.size - place)
-    prove counts_partners(totals, first, by_start, sites, gap)
+    prove counts_partners(totals, first, by_start, sites, gap)  // So the number is in range.
     prove numbers.has(number)
+
+    // The pair that's made from that number has this first site.
     if numbers.find(number) is some(at) { prove pairs[at].0 == first }
   }
 

@@ -68,6 +68,7 @@ proof fn same_recovery(
 
   claim are_alike(before, after)
 
+  // Each recovery is measured from what its parser says of the same broken input.
   spec broken = apply_all([mistake], tokens)
   order_changes_no_measure(
     parse(tokens).nodes,

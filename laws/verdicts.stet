@@ -22,7 +22,6 @@ pub proof fn verdicts_are_borne_out(pair: PlantedPair) {
     spec at_first = repeats_at(first.site, first.site.start, second, pair)
     spec at_second =
       repeats_at(second.site, second_start_in_broken(first.site, second.site), first, pair)
-    prove is_right_verdict(hidden, pair)
     prove every found in in_original {
       if is_own_complaint(found, first, second, in_original) {
         counts_for_first(found, pair)
