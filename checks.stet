@@ -138,6 +138,9 @@ pub fn Check.scores(self, kind: Kind? = none) -> Scores? {
     none
   })
 
+  // The sums below are then those of the claim, item for item.
+  prove scored.map(each => Int(each.0)) == counted.map(each => points(each.before))
+  prove scored.map(each => Int(each.1)) == counted.map(each => points(each.after))
   if scored.is_empty() { return none }
 
   Scores {
